@@ -1,0 +1,25 @@
+# Notes
+
+## Open questions about the spec
+
+1. **What does a reading say about the time after it?** The spec doesn't say. Here a reading stands
+   for the temperature until the next reading, or for the probe's logging interval if that ends
+   sooner. All other time is missing. A swing that starts and ends between two readings isn't seen,
+   so engineers have to add what the cabinet can drift in one interval to the probe's accuracy.
+2. **What are the "limits for missing readings"?** They could be the temperatures that a missing
+   reading may have had, or how much may be missing. Both are taken. The temperatures are required,
+   since nothing can be bounded without them, and the amounts are optional.
+3. **What if the log contradicts those temperatures?** If a probe has missing time, and a reading
+   proves that the cabinet went outside the limits that are assumed for it, the probe can't pass.
+4. **What is a pass?** The spec gives no criteria, so the engineers do: a range for the mean kinetic
+   temperature, a storage range, and the most seconds allowed above it and below it.
+
+## Rules that must always hold
+
+1. A run passes only if every temperature history that the logs allow would pass, at every probe.
+2. A probe fails only if every history that its log allows would fail.
+3. The mean kinetic temperature, and the time too warm or too cold, of every allowed history lie
+   within the bounds that are reported.
+4. Exponentials and logarithms are always rounded outward, and so are the bounds when printed.
+5. Seconds inside, outside and uncertain add up exactly to the run's length.
+6. No reading is guessed at or silently dropped. Input that can't be understood gets no verdict.
