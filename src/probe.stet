@@ -1,0 +1,47 @@
+// What one rounded, inexact reading says about the true temperature.
+import ./temperature { Band, Degrees, Stated }
+
+pub type Tolerance = Degrees where 0 <= it <= 25
+
+// How a logger turns what its probe senses into a multiple of its resolution.
+pub type Rounding = nearest | down | up | toward_zero
+
+pub data Probe { accuracy: Tolerance, resolution: Tolerance, rounding: Rounding }
+
+// Whether the logger could show `shown` when its probe senses `sensed`. Loggers break ties in
+// different ways, so both ends of a step count.
+pub spec fn Probe.can_show(self, sensed: Degrees, shown: Degrees) -> Bool {
+  lost = sensed.units - shown.units
+  step = @resolution.units
+  match @rounding {
+    :nearest => -step <= 2 * lost <= step
+    :down => 0 <= lost <= step
+    :up => -step <= lost <= 0
+    :toward_zero => if sensed >= 0 {
+      shown >= 0 and 0 <= lost <= step
+    } else {
+      shown <= 0 and -step <= lost <= 0
+    }
+  }
+}
+
+// Returns the true temperatures that could have been logged as `shown`.
+pub fn Probe.band(self, shown: Stated) -> Band {
+  claim every sensed: Degrees {
+    if @can_show(sensed, shown) {
+      result.low.units <= sensed.units - @accuracy.units
+        and sensed.units + @accuracy.units <= result.high.units
+    }
+  }
+
+  half_step = @resolution.div(2, :ceiling)
+  (below, above): (Degrees, Degrees) = match @rounding {
+    :nearest => (half_step, half_step)
+    :down => (0, @resolution)
+    :up => (@resolution, 0)
+    :toward_zero =>
+      (if shown <= 0 { @resolution } else { 0 }, if shown >= 0 { @resolution } else { 0 })
+  }
+
+  Band { low: shown - below - @accuracy, high: shown + above + @accuracy }
+}

@@ -1,0 +1,24 @@
+fn half_degree(rounding: Rounding) -> Probe { Probe { accuracy: 0.1, resolution: 0.5, rounding } }
+
+test "a band is the rounding step, widened by the accuracy" {
+  expect half_degree(:nearest).band(5) == Band { low: 4.65, high: 5.35 }
+  expect half_degree(:down).band(5) == Band { low: 4.9, high: 5.6 }
+  expect half_degree(:up).band(5) == Band { low: 4.4, high: 5.1 }
+}
+
+test "rounding toward zero depends on the sign, and zero hides a step on each side" {
+  expect half_degree(:toward_zero).band(5) == Band { low: 4.9, high: 5.6 }
+  expect half_degree(:toward_zero).band(-5) == Band { low: -5.6, high: -4.9 }
+  expect half_degree(:toward_zero).band(0) == Band { low: -0.6, high: 0.6 }
+}
+
+test "half of an odd step is rounded outward" {
+  probe = Probe { accuracy: 0, resolution: 0.000003, rounding: :nearest }
+  expect probe.band(0) == Band { low: -0.000002, high: 0.000002 }
+}
+
+test "the widest errors fit at both ends of the scale" {
+  probe = Probe { accuracy: 25, resolution: 25, rounding: :toward_zero }
+  expect probe.band(-200).low == -250
+  expect probe.band(1000).high == 1050
+}
