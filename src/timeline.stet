@@ -1,0 +1,121 @@
+// Cuts a run into spans of time, each with the temperatures that a probe's log allows during it.
+import ./probe { Probe }
+import ./temperature { Band, Celsius, Stated }
+
+// More than the years 0 to 9999, which is all that a timestamp can name.
+pub const max_seconds = 400_000_000_000
+
+pub type Seconds = Int where 0 <= it <= max_seconds
+pub type Length = Int where 1 <= it <= max_seconds
+
+// Seconds since the run's start, which are negative before it.
+pub type Elapsed = Int where -max_seconds <= it <= max_seconds
+
+pub data Reading { at: Elapsed, shown: Stated }
+
+// All that's known of one probe's temperature during a run.
+pub data Evidence {
+  run_length: Length,
+  probe: Probe,
+  interval: Length,      // The longest that one reading can stand for.
+  missing_limits: Band,  // The temperatures that are allowed when no reading stands.
+  readings: List<Reading>,
+} where every i in 1..readings.size { readings[i - 1].at < readings[i].at }
+
+// A reading stands from its own time until the next one, or until its interval is over.
+pub spec fn Evidence.stands(self, index: Int, second: Int) -> Bool {
+  0 <= index < @readings.size
+    and @readings[index].at <= second < @readings[index].at + @interval
+    and (index + 1 == @readings.size or second < @readings[index + 1].at)
+}
+
+pub spec fn Evidence.is_missing(self, second: Int) -> Bool {
+  every index in 0..@readings.size { not @stands(index, second) }
+}
+
+// Whether the cabinet could have had this history, which has a temperature for each second.
+pub spec fn Evidence.allows(self, history: [Celsius]) -> Bool {
+  history.size == @run_length and every second, temperature in history {
+    (if @is_missing(second) { @missing_limits.has(temperature) })
+      and every index, reading in @readings {
+        if @stands(index, second) { @probe.band(reading.shown).has(temperature) }
+      }
+  }
+}
+
+// The seconds from `from` up to, but not including, `to`.
+pub data Span { from: Seconds, to: Seconds, band: Band, is_missing: Bool } where from < to
+
+pub fn Span.seconds(self) -> Length { @to - @from }
+
+// Whether the spans cover the seconds before `end`, in order and once each.
+pub spec fn tiles(spans: [Span], end: Int) -> Bool {
+  last = spans.last() else return end == 0
+  last.to == end and tiles(spans[..spans.size - 1], last.from)
+}
+
+pub type Timeline { pub readonly length: Length, pub readonly spans: List<Span> }
+  claim tiles(@spans, @length)
+  claim @spans.sum(span => span.seconds()) == @length
+
+pub spec fn stays_within(history: [Celsius], spans: [Span]) -> Bool {
+  every span in spans {
+    span.to <= history.size
+      and every second in span.from..span.to { span.band.has(history[second]) }
+  }
+}
+
+// Whether a span says just what the evidence does about each of its seconds.
+pub spec fn Evidence.supports(self, span: Span) -> Bool {
+  span.to <= @run_length
+    and if span.is_missing {
+      span.band == @missing_limits and every second in span.from..span.to { @is_missing(second) }
+    } else {
+      any index, reading in @readings {
+        span.band == @probe.band(reading.shown)
+          and @stands(index, span.from)
+          and @stands(index, span.to - 1)
+      }
+    }
+}
+
+pub fn Timeline.of(evidence: Evidence) -> Timeline {
+  claim result.length == evidence.run_length
+  claim every span in result.spans { evidence.supports(span) }
+
+  length = evidence.run_length
+  var spans = List<Span>(), done: Seconds = 0
+  for index, reading in evidence.readings {
+    invariant tiles(spans, done), done <= length
+    invariant spans.sum(span => span.seconds()) == done
+    invariant every span in spans { evidence.supports(span) }
+    invariant index == evidence.readings.size or done <= max(evidence.readings[index].at, 0)
+    invariant every earlier in 0..index {
+      every second in done..length { not evidence.stands(earlier, second) }
+    }
+
+    from = max(reading.at, 0)
+    var to = min(reading.at + evidence.interval, length)
+    if evidence.readings.get(index + 1) is some(next) { to = min(to, next.at) }
+    if from >= to { continue }  // It stands for no part of the run.
+
+    if done < from { spans.push(evidence.gap(done, from)) }
+    spans.push(Span { from, to, band: evidence.probe.band(reading.shown), is_missing: false })
+    done = to
+  }
+
+  if done < length { spans.push(evidence.gap(done, length)) }
+  Timeline { length, spans }
+}
+
+fn Evidence.gap(self, from: Seconds, to: Seconds) -> Span {
+  require from < to
+
+  Span { from, to, band: @missing_limits, is_missing: true }
+}
+
+pub proof fn spans_hold_every_history(evidence: Evidence, spans: [Span], history: [Celsius]) {
+  require evidence.allows(history), every span in spans { evidence.supports(span) }
+
+  claim stays_within(history, spans)
+}
