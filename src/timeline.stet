@@ -48,10 +48,15 @@ pub data Span { from: Seconds, to: Seconds, band: Band, is_missing: Bool } where
 
 pub fn Span.seconds(self) -> Length { @to - @from }
 
+// The second at which the first `count` spans end.
+pub spec fn end_of(spans: [Span], count: Int) -> Int {
+  if 0 < count <= spans.size { spans[count - 1].to } else { 0 }
+}
+
 // Whether the spans cover the seconds before `end`, in order and once each.
 pub spec fn tiles(spans: [Span], end: Int) -> Bool {
-  last = spans.last() else return end == 0
-  last.to == end and tiles(spans[..spans.size - 1], last.from)
+  end_of(spans, spans.size) == end
+    and every index, span in spans { span.from == end_of(spans, index) and span.to <= end }
 }
 
 pub type Timeline { pub readonly length: Length, pub readonly spans: List<Span> }
