@@ -1,0 +1,87 @@
+// Bounds the mean kinetic temperature (MKT) of every history that a timeline allows.
+//
+// A temperature T, in kelvins, has the weight exp(-constant / T), and a history's MKT is the one
+// temperature whose weight is the history's mean weight. Weights rise with temperature, so the
+// bounds come from the history that's always at the top of its band, and the one at the bottom.
+import ./decay { Exponent, Fraction }
+import ./temperature { Band, Celsius, Degrees }
+import ./timeline { Span, Timeline }
+
+// The activation energy over the gas constant, in kelvins. Pharmacopoeias use 10,000.
+pub type Constant = Degrees where 1 <= it <= 1_000_000
+
+const absolute_zero: Degrees = -273.15
+
+pub fn bounds(timeline: Timeline, constant: Constant) -> Band {
+  Band { low: lower_bound(timeline, constant), high: upper_bound(timeline, constant) }
+}
+
+// Weights are held as fractions of the weight of `reference`, the warmest temperature in play. So
+// however cold the run or large the constant, its mean weight isn't too small to hold.
+data Scale { constant: Constant, reference: Celsius }
+
+// Returns constant / temperature - constant / reference, exactly.
+fn Scale.exponent(self, temperature: Celsius) -> Exponent {
+  require temperature <= @reference
+
+  Exponent {
+    numerator: i128(@constant.units) * (@reference - temperature).units,
+    denominator: (temperature - absolute_zero).units * (@reference - absolute_zero).units,
+  }
+}
+
+fn Scale.least_weight(self, temperature: Celsius) -> Fraction {
+  require temperature <= @reference
+
+  decay.lower(@exponent(temperature))
+}
+
+fn Scale.most_weight(self, temperature: Celsius) -> Fraction {
+  require temperature <= @reference
+
+  decay.upper(@exponent(temperature))
+}
+
+fn upper_bound(timeline: Timeline, constant: Constant) -> Celsius {
+  extremes = extremes_of(timeline.spans.map(span => span.band.high))
+  scale = Scale { constant, reference: extremes.high }
+  total = timeline.spans.sum(span => i128(span.seconds()) * scale.most_weight(span.band.high))
+  tighten(extremes.high, toward: extremes.low, is_bound: candidate => {
+    total <= i128(timeline.length) * scale.least_weight(candidate)
+  })
+}
+
+fn lower_bound(timeline: Timeline, constant: Constant) -> Celsius {
+  extremes = extremes_of(timeline.spans.map(span => span.band.low))
+  scale = Scale { constant, reference: extremes.high }
+  total = timeline.spans.sum(span => i128(span.seconds()) * scale.least_weight(span.band.low))
+  tighten(extremes.low, toward: extremes.high, is_bound: candidate => {
+    i128(timeline.length) * scale.most_weight(candidate) <= total
+  })
+}
+
+fn extremes_of(temperatures: [Celsius]) -> Band {
+  claim every temperature in temperatures { result.has(temperature) }
+
+  low = temperatures.min() else panic("a timeline has at least one span")
+  high = temperatures.max() else panic("a timeline has at least one span")
+  Band { low, high }
+}
+
+// Moves a known bound toward a temperature by bisection, for as long as it stays a bound. This is
+// how the logarithm in the usual MKT formula is taken, and why it's rounded outward: the answer is
+// always one that the outward-rounded exponential has confirmed.
+fn tighten(known: Celsius, toward: Celsius, is_bound: pure fn(Celsius) -> Bool) -> Celsius {
+  claim result == known or is_bound(result)
+  claim min(known, toward) <= result <= max(known, toward)
+
+  var bound = known, beyond = toward
+  while (bound - beyond).units.abs() > 1 {
+    invariant known <= bound <= beyond <= toward or toward <= beyond <= bound <= known
+
+    middle: Celsius = (bound + beyond).div(2, :floor)
+    if is_bound(middle) { bound = middle } else { beyond = middle }
+  }
+
+  bound
+}
