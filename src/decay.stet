@@ -39,6 +39,8 @@ pub spec fn is_at_least_power(part: Int, whole: Int, top: Int, bottom: Int, time
 
 // Returns a number that's at most exp(-x).
 pub fn lower(x: Exponent) -> Fraction {
+  claim never panics
+  claim terminates
   spec scaled_n = x.denominator * steps
   claim is_at_most_power(result, one, scaled_n - x.numerator, scaled_n, squarings)
 
@@ -56,6 +58,8 @@ pub fn lower(x: Exponent) -> Fraction {
 
 // Returns a number that's at least exp(-x).
 pub fn upper(x: Exponent) -> Fraction {
+  claim never panics
+  claim terminates
   spec scaled_n = x.denominator * steps
   claim is_at_least_power(result, one, scaled_n, scaled_n + x.numerator, squarings)
 

@@ -3,16 +3,60 @@
 // A temperature T, in kelvins, has the weight exp(-constant / T), and a history's MKT is the one
 // temperature whose weight is the history's mean weight. Weights rise with temperature, so the
 // bounds come from the history that's always at the top of its band, and the one at the bottom.
-import ./decay { Exponent, Fraction }
+part proofs/mkt
+
+import ./decay { Exponent, Fraction, is_at_least_power, is_at_most_power, one, squarings, steps }
 import ./temperature { Band, Celsius, Degrees }
-import ./timeline { Span, Timeline }
+import ./timeline { Span, Timeline, end_of, stays_within, tiles }
 
 // The activation energy over the gas constant, in kelvins. Pharmacopoeias use 10,000.
 pub type Constant = Degrees where 1 <= it <= 1_000_000
 
 const absolute_zero: Degrees = -273.15
 
+// Proofs have no real numbers, so they say "for every `weight` that behaves like
+// exp(-constant / T)". That is, it rises, and with x = constant / cooler - constant / warmer,
+//
+//     (1 - x/n)^n  <=  weight(cooler) / weight(warmer)  <=  1 / (1 + x/n)^n
+//
+// A weight here is a whole number of any size, so it can be as near as you like to a multiple of
+// the true exponential, and multiplying all weights alike doesn't change an MKT.
+pub spec fn is_exponential(weight: fn(Celsius) -> Int, constant: Constant) -> Bool {
+  every cooler: Celsius {
+    every warmer: Celsius {
+      if cooler <= warmer {
+        is_exponential_step(weight(cooler), weight(warmer), cooler, warmer, constant)
+      }
+    }
+  }
+}
+
+pub spec fn is_exponential_step(
+  light: Int,
+  heavy: Int,
+  cooler: Celsius,
+  warmer: Celsius,
+  constant: Constant,
+) -> Bool {
+  // Both of these are multiplied by the product of the two temperatures, to keep them whole.
+  x = constant.units * (warmer.units - cooler.units)
+  n = (cooler.units + 273_150_000) * (warmer.units + 273_150_000) * steps
+  0 < light <= heavy
+    and (cooler == warmer or light < heavy)
+    and is_at_least_power(light, heavy, n - x, n, squarings)
+    and is_at_most_power(light, heavy, n, n + x, squarings)
+}
+
+// Whether a history's MKT is in a band: its mean weight is between the weights of the band's ends.
+pub spec fn mkt_is_in(history: [Celsius], weight: fn(Celsius) -> Int, band: Band) -> Bool {
+  total = history.sum(temperature => weight(temperature))
+  history.size * weight(band.low) <= total <= history.size * weight(band.high)
+}
+
 pub fn bounds(timeline: Timeline, constant: Constant) -> Band {
+  // `bounds_hold_every_history` shows that every history's MKT is in such a band.
+  claim is_confirmed(result, timeline, constant)
+
   Band { low: lower_bound(timeline, constant), high: upper_bound(timeline, constant) }
 }
 
@@ -32,32 +76,50 @@ fn Scale.exponent(self, temperature: Celsius) -> Exponent {
 
 fn Scale.least_weight(self, temperature: Celsius) -> Fraction {
   require temperature <= @reference
+  claim never panics
+  claim terminates
 
   decay.lower(@exponent(temperature))
 }
 
 fn Scale.most_weight(self, temperature: Celsius) -> Fraction {
   require temperature <= @reference
+  claim never panics
+  claim terminates
 
   decay.upper(@exponent(temperature))
 }
 
 fn upper_bound(timeline: Timeline, constant: Constant) -> Celsius {
+  claim any reference: Celsius {
+    Scale { constant, reference }.confirms_upper(timeline, result)
+  }
+
   extremes = extremes_of(timeline.spans.map(span => span.band.high))
   scale = Scale { constant, reference: extremes.high }
   total = timeline.spans.sum(span => i128(span.seconds()) * scale.most_weight(span.band.high))
-  tighten(extremes.high, toward: extremes.low, is_bound: candidate => {
+  bound = tighten(extremes.high, toward: extremes.low, is_bound: candidate => {
     total <= i128(timeline.length) * scale.least_weight(candidate)
   })
+
+  prove scale.confirms_upper(timeline, bound)
+  bound
 }
 
 fn lower_bound(timeline: Timeline, constant: Constant) -> Celsius {
+  claim any reference: Celsius {
+    Scale { constant, reference }.confirms_lower(timeline, result)
+  }
+
   extremes = extremes_of(timeline.spans.map(span => span.band.low))
   scale = Scale { constant, reference: extremes.high }
   total = timeline.spans.sum(span => i128(span.seconds()) * scale.least_weight(span.band.low))
-  tighten(extremes.low, toward: extremes.high, is_bound: candidate => {
+  bound = tighten(extremes.low, toward: extremes.high, is_bound: candidate => {
     i128(timeline.length) * scale.most_weight(candidate) <= total
   })
+
+  prove scale.confirms_lower(timeline, bound)
+  bound
 }
 
 fn extremes_of(temperatures: [Celsius]) -> Band {
