@@ -21,7 +21,7 @@ pub spec fn cold_seconds(history: [Celsius], storage: Band) -> Int {
   history.count(temperature => temperature < storage.low)
 }
 
-pub spec fn Excursions.encloses(self, history: [Celsius], storage: Band) -> Bool {
+pub spec fn Excursions.enclose(self, history: [Celsius], storage: Band) -> Bool {
   warm = warm_seconds(history, storage)
   cold = cold_seconds(history, storage)
   @warm.least <= warm <= @warm.most
@@ -29,14 +29,18 @@ pub spec fn Excursions.encloses(self, history: [Celsius], storage: Band) -> Bool
     and @outside <= warm + cold <= @outside + @uncertain
 }
 
+pub spec fn Excursions.enclose_all(self, timeline: Timeline, storage: Band) -> Bool {
+  every history: List<Celsius> {
+    if history.size == timeline.length and stays_within(history, timeline.spans) {
+      @enclose(history, storage)
+    }
+  }
+}
+
 pub fn tally(timeline: Timeline, storage: Band) -> Excursions {
   claim result.inside + result.outside + result.uncertain == timeline.length
   claim result.outside == result.warm.least + result.cold.least
-  claim every history: List<Celsius> {
-    if history.size == timeline.length and stays_within(history, timeline.spans) {
-      result.encloses(history, storage)
-    }
-  }
+  claim result.enclose_all(timeline, storage)
 
   spans = timeline.spans
   var counts = Excursions {
@@ -52,7 +56,7 @@ pub fn tally(timeline: Timeline, storage: Band) -> Excursions {
     invariant counts.outside == counts.warm.least + counts.cold.least
     invariant every history: List<Celsius> {
       if history.size == timeline.length and stays_within(history, spans) {
-        counts.encloses(history[..end_of(spans, index)], storage)
+        counts.enclose(history[..end_of(spans, index)], storage)
       }
     }
 

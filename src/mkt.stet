@@ -14,7 +14,7 @@ pub type Constant = Degrees where 1 <= it <= 1_000_000
 
 const absolute_zero: Degrees = -273.15
 
-// Proofs have no real numbers, so they say "for every `weight` that behaves like
+// These proofs use whole numbers, so they say "for every `weight` that behaves like
 // exp(-constant / T)". That is, it rises, and with x = constant / cooler - constant / warmer,
 //
 //     (1 - x/n)^n  <=  weight(cooler) / weight(warmer)  <=  1 / (1 + x/n)^n

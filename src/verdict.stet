@@ -1,0 +1,114 @@
+// Decides what one probe's evidence proves, and what that means for the run.
+import ./excursions { Excursions, SecondsRange, cold_seconds, warm_seconds }
+import ./mkt
+import ./temperature { Band, Celsius }
+import ./timeline { Evidence, Seconds, Timeline, spans_hold_every_history }
+
+pub type Verdict = passed | retest | failed
+
+pub data Criteria {
+  constant: mkt.Constant,
+  mkt: Band,
+  storage: Band,
+  max_warm_seconds: Seconds,
+  max_cold_seconds: Seconds,
+}
+
+// Whether a cabinet would pass, if its history were known exactly.
+pub spec fn Criteria.accept(self, history: [Celsius], weight: fn(Celsius) -> Int) -> Bool {
+  mkt.mkt_is_in(history, weight, @mkt)
+    and warm_seconds(history, @storage) <= @max_warm_seconds
+    and cold_seconds(history, @storage) <= @max_cold_seconds
+}
+
+pub data Assessment { mkt: Band, excursions: Excursions }
+
+pub fn assess(evidence: Evidence, criteria: Criteria) -> Assessment {
+  claim result.excursions.inside + result.excursions.outside + result.excursions.uncertain
+    == evidence.run_length
+  claim result.follows_from(evidence, criteria)
+
+  timeline = Timeline.of(evidence)
+  Assessment {
+    mkt: mkt.bounds(timeline, criteria.constant),
+    excursions: excursions.tally(timeline, criteria.storage),
+  }
+}
+
+pub fn Assessment.mkt_verdict(self, criteria: Criteria) -> Verdict {
+  if criteria.mkt.contains(@mkt) {
+    :passed
+  } else if criteria.mkt.overlaps(@mkt) {
+    :retest
+  } else {
+    :failed
+  }
+}
+
+pub fn Assessment.warm_verdict(self, criteria: Criteria) -> Verdict {
+  judge_seconds(@excursions.warm, criteria.max_warm_seconds)
+}
+
+pub fn Assessment.cold_verdict(self, criteria: Criteria) -> Verdict {
+  judge_seconds(@excursions.cold, criteria.max_cold_seconds)
+}
+
+fn judge_seconds(seconds: SecondsRange, limit: Seconds) -> Verdict {
+  if seconds.most <= limit { :passed } else if seconds.least <= limit { :retest } else { :failed }
+}
+
+pub fn Assessment.verdict(self, criteria: Criteria) -> Verdict {
+  worst([@mkt_verdict(criteria), @warm_verdict(criteria), @cold_verdict(criteria)])
+}
+
+// Combines a probe's checks, or a run's probes.
+pub fn worst(verdicts: [Verdict]) -> Verdict {
+  claim (result == :passed) == every verdict in verdicts { verdict == :passed }
+  claim (result == :failed) == verdicts.has(:failed)
+
+  if verdicts.has(:failed) { :failed } else if verdicts.has(:retest) { :retest } else { :passed }
+}
+
+// What `assess` establishes, and the lemma below starts from.
+pub spec fn Assessment.follows_from(self, evidence: Evidence, criteria: Criteria) -> Bool {
+  any timeline: Timeline { @follows_through(timeline, evidence, criteria) }
+}
+
+spec fn Assessment.follows_through(
+  self,
+  timeline: Timeline,
+  evidence: Evidence,
+  criteria: Criteria,
+) -> Bool {
+  timeline.length == evidence.run_length
+    and (every span in timeline.spans { evidence.supports(span) })
+    and mkt.is_confirmed(@mkt, timeline, criteria.constant)
+    and @excursions.enclose_all(timeline, criteria.storage)
+}
+
+// What an assessment promises about each history that its evidence allows.
+pub proof fn assessments_hold_for_every_history(
+  found: Assessment,
+  evidence: Evidence,
+  criteria: Criteria,
+  history: [Celsius],
+  weight: fn(Celsius) -> Int,
+) {
+  require found.follows_from(evidence, criteria)
+  require evidence.allows(history), mkt.is_exponential(weight, criteria.constant)
+
+  claim mkt.mkt_is_in(history, weight, found.mkt)
+  claim found.excursions.enclose(history, criteria.storage)
+  claim if found.verdict(criteria) == :passed { criteria.accept(history, weight) }
+  claim if found.verdict(criteria) == :failed { not criteria.accept(history, weight) }
+
+  prove every timeline: Timeline {
+    if found.follows_through(timeline, evidence, criteria) {
+      mkt.mkt_is_in(history, weight, found.mkt)
+        and found.excursions.enclose(history, criteria.storage)
+    }
+  } by {
+    spans_hold_every_history(evidence, timeline.spans, history)
+    mkt.bounds_hold_every_history(found.mkt, timeline, criteria.constant, history, weight)
+  }
+}

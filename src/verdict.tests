@@ -1,0 +1,68 @@
+import ./probe { Probe }
+import ./temperature { Stated }
+import ./timeline { Reading }
+
+const criteria = Criteria {
+  constant: 10_000,
+  mkt: Band { low: 3, high: 7 },
+  storage: Band { low: 2, high: 8 },
+  max_warm_seconds: 10,
+  max_cold_seconds: 0,
+}
+
+// Each reading stands for 10 seconds, give or take half a degree.
+fn evidence_of(readings: [Stated?]) -> Evidence {
+  var logged = List<Reading>()
+  for index, reading in readings {
+    if reading is some(shown) { logged.push(Reading { at: 10 * index, shown }) }
+  }
+
+  Evidence {
+    run_length: 10 * readings.size,
+    probe: Probe { accuracy: 0.5, resolution: 0, rounding: :nearest },
+    interval: 10,
+    missing_limits: Band { low: 2, high: 12 },
+    readings: logged,
+  }
+}
+
+fn verdict_of(readings: [Stated?]) -> Verdict {
+  assess(evidence_of(readings), criteria).verdict(criteria)
+}
+
+test "an MKT that's exactly on a limit passes" {
+  expect verdict_of([6.5]) == :passed
+  expect verdict_of([6.500001]) == :retest
+  expect verdict_of([7.5]) == :retest
+  expect verdict_of([7.500001]) == :failed
+  expect verdict_of([3.5]) == :passed
+  expect verdict_of([3.499999]) == :retest
+}
+
+test "an MKT that's surely too low fails" {
+  found = assess(evidence_of([2.499999]), criteria)
+  expect found.mkt_verdict(criteria) == :failed
+}
+
+test "warm time may use up its allowance, but not pass it" {
+  expect verdict_of([4, 4, 4, 4, 9]) == :passed
+  expect verdict_of([4, 4, 4, 8, 9]) == :retest
+  expect verdict_of([4, 4, 4, 9, 9]) == :failed
+}
+
+test "cold time has its own allowance" {
+  expect verdict_of([5, 5, 2]) == :retest
+  expect verdict_of([5, 5, 1]) == :failed
+}
+
+test "a gap passes only if the worst that it could hide would" {
+  expect verdict_of([4, 4, 4, 4, 4, none]) == :passed
+  expect verdict_of([4, 4, 4, 4, none, none]) == :retest
+  expect verdict_of([6, 6, none]) == :retest
+}
+
+test "a sure failure outranks a doubt" {
+  expect verdict_of([1, none, none]) == :failed
+  expect worst([:passed, :retest, :passed]) == :retest
+  expect worst([:retest, :failed, :passed]) == :failed
+}
