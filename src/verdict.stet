@@ -1,5 +1,6 @@
 // Decides what one probe's evidence proves, and what that means for the run.
 import ./excursions { Excursions, SecondsRange, cold_seconds, warm_seconds }
+import ./gaps { Allowance, Gaps }
 import ./mkt
 import ./temperature { Band, Celsius }
 import ./timeline { Evidence, Seconds, Timeline, spans_hold_every_history }
@@ -12,6 +13,7 @@ pub data Criteria {
   storage: Band,
   max_warm_seconds: Seconds,
   max_cold_seconds: Seconds,
+  allowance: Allowance = Allowance {},
 }
 
 // Whether a cabinet would pass, if its history were known exactly.
@@ -21,7 +23,7 @@ pub spec fn Criteria.accept(self, history: [Celsius], weight: fn(Celsius) -> Int
     and cold_seconds(history, @storage) <= @max_cold_seconds
 }
 
-pub data Assessment { mkt: Band, excursions: Excursions }
+pub data Assessment { mkt: Band, excursions: Excursions, gaps: Gaps }
 
 pub fn assess(evidence: Evidence, criteria: Criteria) -> Assessment {
   claim result.excursions.inside + result.excursions.outside + result.excursions.uncertain
@@ -32,6 +34,7 @@ pub fn assess(evidence: Evidence, criteria: Criteria) -> Assessment {
   Assessment {
     mkt: mkt.bounds(timeline, criteria.constant),
     excursions: excursions.tally(timeline, criteria.storage),
+    gaps: gaps.measure(timeline, evidence.missing_limits),
   }
 }
 
@@ -57,8 +60,18 @@ fn judge_seconds(seconds: SecondsRange, limit: Seconds) -> Verdict {
   if seconds.most <= limit { :passed } else if seconds.least <= limit { :retest } else { :failed }
 }
 
+// Too little evidence is the logger's fault and not the cabinet's, so it never fails a probe.
+pub fn Assessment.gaps_verdict(self, criteria: Criteria) -> Verdict {
+  if @gaps.doubts(criteria.allowance).is_empty() { :passed } else { :retest }
+}
+
 pub fn Assessment.verdict(self, criteria: Criteria) -> Verdict {
-  worst([@mkt_verdict(criteria), @warm_verdict(criteria), @cold_verdict(criteria)])
+  worst([
+    @mkt_verdict(criteria),
+    @warm_verdict(criteria),
+    @cold_verdict(criteria),
+    @gaps_verdict(criteria),
+  ])
 }
 
 // Combines a probe's checks, or a run's probes.

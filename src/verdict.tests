@@ -66,3 +66,30 @@ test "a sure failure outranks a doubt" {
   expect worst([:passed, :retest, :passed]) == :retest
   expect worst([:retest, :failed, :passed]) == :failed
 }
+
+// Whatever the gaps hide, these criteria accept it, so only a doubt can hold back a pass.
+fn doubts_about(readings: [Stated?], allowance: Allowance = Allowance {}) -> List<gaps.Doubt> {
+  anything = Band { low: -200, high: 1000 }
+  lenient = Criteria { ..criteria, mkt: anything, storage: anything, allowance }
+  found = assess(evidence_of(readings), lenient)
+  doubts = found.gaps.doubts(allowance)
+  expect found.verdict(lenient) == if doubts.is_empty() { :passed } else { :retest }
+  doubts
+}
+
+test "a probe with no readings can't pass" { expect doubts_about([none, none]) == [:no_readings] }
+
+test "missing time is limited in all, and in one stretch" {
+  readings: List<Stated?> = [none, 5, none, none, 5, none]
+  expect doubts_about(readings) == []
+  expect doubts_about(readings, Allowance { max_seconds: 40, max_gap_seconds: 20 }) == []
+  expect doubts_about(readings, Allowance { max_seconds: 39 }) == [:too_much_missing]
+  expect doubts_about(readings, Allowance { max_gap_seconds: 19 }) == [:gap_too_long]
+}
+
+test "limits for missing readings aren't trusted once the cabinet has left them" {
+  expect doubts_about([12.5, 1.5, none]) == []
+  expect doubts_about([12.500001, none]) == [:limits_contradicted]
+  expect doubts_about([none, 1.499999]) == [:limits_contradicted]
+  expect doubts_about([30, -30]) == []  // Nothing is missing, so they aren't relied on.
+}
