@@ -1,0 +1,93 @@
+// Reads the engineers' plan: when the run was, what passes, and what each probe can tell.
+import json { Json }
+import time
+import ./gaps { Allowance }
+import ./mkt
+import ./probe { Probe, Rounding, Tolerance }
+import ./temperature { Band, Stated }
+import ./timeline { Elapsed, Evidence, Length, Reading, Seconds }
+import ./verdict { Criteria }
+
+// The name of a log's column of timestamps.
+pub const time_column = "time"
+
+// A time with an offset from UTC, to the second.
+pub type Instant = time.Timestamp where it.to_parts().1 == 0, "must be a whole second"
+
+pub data Plan {
+  start: Instant,
+  end: Instant,
+  mkt_constant_kelvin: mkt.Constant,
+  mkt_celsius: Limits,
+  storage_celsius: Limits,
+  max_warm_seconds: Seconds,
+  max_cold_seconds: Seconds,
+  missing: Missing,
+  probes: Probes,
+} where start < end, "the run must end after it starts"
+
+pub data Limits { low: Stated, high: Stated } where low <= high, "low must not be above high"
+
+pub data Missing { celsius: Limits, max_seconds: Seconds? = none, max_gap_seconds: Seconds? = none }
+
+pub data PlannedProbe {
+  name: ProbeName,
+  accuracy_celsius: Tolerance,
+  resolution_celsius: Tolerance,
+  rounding: Rounding,
+  interval_seconds: Length,
+}
+
+pub type ProbeName = Text
+  where not it.is_blank(), "can't be blank",
+    it != time_column, "can't be the name of the time column"
+
+pub type Probes = List<PlannedProbe>
+  where it.size > 0, "needs at least one probe",
+    has_distinct_names(it), "has two probes with one name"
+
+Plan is Json
+
+fn has_distinct_names(probes: [PlannedProbe]) -> Bool {
+  Set.of(probes.map(probe => probe.name)).size == probes.size
+}
+
+// A misspelled name is refused, since skipping it could drop a limit.
+pub fn parse(source: [u8]) -> Plan { json.decode_strict<Plan>(source) }
+
+pub fn Plan.elapsed(self, instant: Instant) -> Elapsed {
+  instant.to_parts().0 - @start.to_parts().0
+}
+
+pub fn Plan.run_length(self) -> Length { @elapsed(@end) }
+
+pub fn Plan.criteria(self) -> Criteria {
+  Criteria {
+    constant: @mkt_constant_kelvin,
+    mkt: @mkt_celsius.band(),
+    storage: @storage_celsius.band(),
+    max_warm_seconds: @max_warm_seconds,
+    max_cold_seconds: @max_cold_seconds,
+    allowance: Allowance {
+      max_seconds: @missing.max_seconds,
+      max_gap_seconds: @missing.max_gap_seconds,
+    },
+  }
+}
+
+// `readings` must be in order of time, with no two at the same second.
+pub fn Plan.evidence(self, planned: PlannedProbe, take readings: List<Reading>) -> Evidence {
+  Evidence {
+    run_length: @run_length(),
+    probe: Probe {
+      accuracy: planned.accuracy_celsius,
+      resolution: planned.resolution_celsius,
+      rounding: planned.rounding,
+    },
+    interval: planned.interval_seconds,
+    missing_limits: @missing.celsius.band(),
+    readings,
+  }
+}
+
+fn Limits.band(self) -> Band { Band { low: @low, high: @high } }

@@ -1,0 +1,56 @@
+const example_bytes: [u8] = embed "../examples/plan.json"
+
+fn refusal(from: Str, to: Str) -> Text {
+  _ = parse(example_bytes.replace(from, to)) catch e { return "{e}" }
+  "accepted"
+}
+
+test "each setting reaches the rule that uses it" {
+  plan = parse(example_bytes)
+  expect plan.criteria() == Criteria {
+    constant: 10_000,
+    mkt: Band { low: 3, high: 7 },
+    storage: Band { low: 2, high: 8 },
+    max_warm_seconds: 900,
+    max_cold_seconds: 0,
+    allowance: Allowance { max_seconds: 1800, max_gap_seconds: 1200 },
+  }
+
+  expect plan.evidence(plan.probes[0], []) == Evidence {
+    run_length: 7200,
+    probe: Probe { accuracy: 0.3, resolution: 0.1, rounding: :nearest },
+    interval: 600,
+    missing_limits: Band { low: 2, high: 15 },
+    readings: [],
+  }
+}
+
+test "the run's length allows for offsets from UTC" {
+  expect parse(example_bytes.replace("10:00:00Z", "10:00:00-01:00")).run_length() == 10_800
+}
+
+test "the longest run that timestamps can name fits" {
+  earliest = example_bytes.replace("2027-01-04T08:00:00Z", "0000-01-01T00:00:00Z")
+  plan = parse(earliest.replace("2027-01-04T10:00:00Z", "9999-12-31T23:59:59Z"))
+  expect plan.run_length() == 315_569_519_999
+}
+
+test "a plan that makes no sense is refused, with the reason" {
+  expect refusal("10:00:00Z", "08:00:00Z") == `the run must end after it starts`
+  expect refusal("10:00:00Z", "10:00:00.5Z") == `"end": must be a whole second`
+  expect refusal("10:00:00Z", "10:00:00")
+    == `"end": must be a date and time, such as 2026-01-02T03:04:05Z`
+  expect refusal(`"low": 3`, `"low": 7.1`) == `"mkt_celsius": low must not be above high`
+  expect refusal("10000", "0") == `"mkt_constant_kelvin": must be 1 to 1000000`
+  expect refusal("0.3", "-0.3") == `"probes[0].accuracy_celsius": must be 0 to 25`
+  expect refusal("0.3", "0.3000001")
+    == `"probes[0].accuracy_celsius": must have at most 6 digits after the point`
+  expect refusal("max_gap_seconds", "max_gap_second")
+    == `"missing": line 12: max_gap_second isn't allowed here. Did you mean max_gap_seconds?`
+  expect refusal(`"max_cold_seconds": 0,`, "") == `"max_cold_seconds": is needed`
+  expect refusal(`"door"`, `"top"`) == `"probes": has two probes with one name`
+  expect refusal(`"door"`, `"time"`) == `"probes[1].name": can't be the name of the time column`
+  expect refusal(`"down"`, `"even"`)
+    == `"probes[1].rounding": must be nearest, down, up or toward_zero`
+  expect refusal(": 600", ": 0") == `"probes[0].interval_seconds": must be 1 to 400000000000`
+}
