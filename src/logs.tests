@@ -1,0 +1,59 @@
+const example_plan: [u8] = embed "../examples/plan.json"
+
+// Returns what these logs hold for the probe "top". The run starts at 08:00:00Z.
+fn top_readings(texts: [Str]) -> List<(Int, Degrees)> {
+  parsed = plan.parse(example_plan)
+  var logs = Logs.new()
+  for text in texts { logs.add(parsed, text) }
+  logs.readings(parsed, "top").map(reading => (Int(reading.at), Degrees(reading.shown)))
+}
+
+fn refusal(texts: [Str]) -> Text {
+  _ = top_readings(texts) catch Invalid(invalid) { return invalid.message }
+  "accepted"
+}
+
+test "an empty cell is no reading" {
+  log = "door,time,top\n1,2027-01-04T07:59:00Z,4.5\n2,2027-01-04T08:01:00Z,\n"
+  expect top_readings([log]) == [(-60, 4.5)]
+}
+
+test "logs may overlap, be out of order and use other offsets" {
+  first = "time,top\n2027-01-04T08:02:00Z,6\n2027-01-04T08:01:00Z,5\n"
+  second = "time,top\n2027-01-04T09:01:00+01:00,5.0\n2027-01-04T09:00:00+01:00,-4\n"
+  expect top_readings([first, second]) == [(0, -4), (60, 5), (120, 6)]
+}
+
+test "a spreadsheet's marks, spaces and empty rows are accepted" {
+  log = "\u{feff}time, top\r\n2027-01-04 08:00:00Z, 4.5 \r\n,\r\n\r\n"
+  expect top_readings([log]) == [(0, 4.5)]
+}
+
+test "two different readings at one time are refused" {
+  expect refusal(["time,top\n2027-01-04T08:01:00Z,5", "time,top\n2027-01-04T09:01:00+01:00,9.5"])
+    == `the probe "top" reads both 5 and 9.5 at 2027-01-04T08:01:00Z`
+}
+
+test "columns must match the plan" {
+  expect refusal([each("", "when,top\n")]) == `the first line must name a column "time"`
+  expect refusal(["time,top,Door\n"]) == `the column "Door" isn't a probe in the plan`
+  expect refusal(["time,door\n"]) == `no log has a column for the probe "top"`
+  expect refusal([each("time,top,top\n", "time,top, top\n")])
+    == "two columns have the same name, on line 1"
+  expect refusal(["time,top\n2027-01-04T08:00:00Z,4,5\n"])
+    == "a row has a different number of cells than the header, on line 2"
+}
+
+test "a cell that isn't a temperature is refused" {
+  cell = each("ERR", "NaN", "-999", "1000.000001", "4.1234567", "4 C")
+  expect refusal(["time,top\n\n2027-01-04T08:00:00Z,{cell}\n"])
+    == "line 3, column \"top\": \"{cell}\" must be empty, or a temperature from -200 to 1000"
+      + " with at most 6 decimal places"
+}
+
+test "a cell that isn't an exact time is refused" {
+  cell = each("", "2027-01-04T08:00:00", "2027-01-04T08:00:00.5Z", "2027-02-30T08:00:00Z")
+  expect refusal(["time,top\n{cell},5\n"])
+    == "line 2, column \"time\": \"{cell}\" must be a time to the second with its offset,"
+      + " such as 2027-01-04T08:00:00Z"
+}
