@@ -20,6 +20,6 @@
 2. A probe fails only if every history that its log allows would fail.
 3. The mean kinetic temperature, and the time too warm or too cold, of every allowed history lie
    within the bounds that are reported.
-4. Exponentials and logarithms are always rounded outward, and so are the bounds when printed.
+4. Exponentials and logarithms are always rounded outward.
 5. Seconds inside, outside and uncertain add up exactly to the run's length.
 6. No reading is guessed at or silently dropped. Input that can't be understood gets no verdict.

@@ -1,0 +1,80 @@
+// Writes a run's outcome for people to read. Bounds are printed in full, exactly as they're judged.
+import printf
+import unicode
+import ./excursions { SecondsRange }
+import ./gaps { Allowance, Doubt }
+import ./plan { Plan }
+import ./run { Outcome }
+import ./temperature { Band }
+import ./verdict { Assessment, Criteria, Verdict }
+
+table word(verdict: Verdict) -> Str {
+  :passed => "PASS"
+  :retest => "RETEST"
+  :failed => "FAIL"
+}
+
+table explain(doubt: Doubt) -> Str {
+  :no_readings         => "No reading covers any of the run."
+  :too_much_missing    => "More time is missing than the plan allows."
+  :gap_too_long        => "A gap is longer than the plan allows."
+  :limits_contradicted => "A reading is outside the limits for missing readings, so a gap may be too."
+}
+
+pub fn write(plan: Plan, outcome: Outcome) -> Text {
+  var text = "Run from {plan.start} to {plan.end}, {plan.run_length()} s\n\n"
+  for index, found in outcome.assessments {
+    text.add(probe_section(plan.probes[index].name, found, plan.criteria()))
+    text.add("\n")
+  }
+
+  text + "Run: {word(outcome.verdict)}\n"
+}
+
+fn probe_section(name: Str, found: Assessment, criteria: Criteria) -> Text {
+  counts = found.excursions
+  checks: List<List<Text>> = [
+    [
+      "Mean kinetic temperature",
+      "{found.mkt.low} to {found.mkt.high} °C",
+      "allowed {limits_text(criteria.mkt)}",
+      word(found.mkt_verdict(criteria)),
+    ],
+    [
+      "Too warm",
+      seconds_text(counts.warm),
+      "allowed {criteria.max_warm_seconds} s",
+      word(found.warm_verdict(criteria)),
+    ],
+    [
+      "Too cold",
+      seconds_text(counts.cold),
+      "allowed {criteria.max_cold_seconds} s",
+      word(found.cold_verdict(criteria)),
+    ],
+    [
+      "Missing",
+      "{found.gaps.seconds} s, longest gap {found.gaps.longest} s",
+      allowance_text(criteria.allowance),
+      word(found.gaps_verdict(criteria)),
+    ],
+  ]
+
+  var text = "Probe {printf.replace_control_chars(name)}: {word(found.verdict(criteria))}\n"
+  for line in unicode.format_table(checks, []).lines() { text.add("  {line}\n") }
+  text.add("  Seconds against {limits_text(criteria.storage)}: ")
+  text.add("{counts.inside} inside, {counts.outside} outside, {counts.uncertain} uncertain\n")
+  for doubt in found.gaps.doubts(criteria.allowance) { text.add("  {explain(doubt)}\n") }
+  text
+}
+
+fn seconds_text(seconds: SecondsRange) -> Text { "{seconds.least} to {seconds.most} s" }
+
+fn limits_text(limits: Band) -> Text {
+  "{limits.low.text().without_trailing_zeros()} to {limits.high.text().without_trailing_zeros()} °C"
+}
+
+fn allowance_text(allowance: Allowance) -> Text {
+  total = if allowance.max_seconds is some(limit) { "allowed {limit} s" } else { "allowed any" }
+  if allowance.max_gap_seconds is some(limit) { "{total}, gap {limit} s" } else { total }
+}
