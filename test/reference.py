@@ -1,0 +1,176 @@
+#!/usr/bin/env python3
+"""Compares the built program with a slow model, on random plans and logs.
+
+The model goes second by second, and takes its exponentials and logarithms from Python's decimal
+module, at 50 digits.
+"""
+import functools
+import json
+import os
+import random
+import re
+import subprocess
+from collections import Counter
+from datetime import datetime, timedelta, timezone
+from decimal import Decimal, getcontext
+
+getcontext().prec = 50
+KELVIN = Decimal("273.15")
+MODEL_ERROR = Decimal("1e-40")
+MOST_SLACK = Decimal("0.00001")
+START = datetime(2027, 1, 4, tzinfo=timezone.utc)
+EXIT_CODES = {"PASS": 0, "FAIL": 1, "RETEST": 3}
+
+
+def timestamp(second):
+    return (START + timedelta(seconds=second)).isoformat()
+
+
+def exact(number):
+    return Decimal(str(number))
+
+
+@functools.cache
+def weight(celsius, constant):
+    return (-constant / (celsius + KELVIN)).exp()
+
+
+def mkt(history, constant):
+    mean = sum(weight(celsius, constant) for celsius in history) / len(history)
+    return -constant / mean.ln() - KELVIN
+
+
+def allowed_at(second, probe, readings):
+    """The lowest and highest true temperature at one second, or None if no reading stands."""
+    latest = max((at for at in readings if at <= second), default=None)
+    if latest is None or second - latest >= probe["interval_seconds"]:
+        return None
+    shown, step = readings[latest], exact(probe["resolution_celsius"])
+    rounding = probe["rounding"]
+    if rounding == "nearest":
+        low, high = shown - step / 2, shown + step / 2
+    elif rounding == "down" or (rounding == "toward_zero" and shown > 0):
+        low, high = shown, shown + step
+    elif rounding == "up" or shown < 0:
+        low, high = shown - step, shown
+    else:
+        low, high = -step, step
+    return low - exact(probe["accuracy_celsius"]), high + exact(probe["accuracy_celsius"])
+
+
+def worst(verdicts):
+    return next(word for word in ("FAIL", "RETEST", "PASS") if word in verdicts)
+
+
+def judge(least, most, low, high):
+    if low <= least and most <= high:
+        return "PASS"
+    return "FAIL" if most < low or least > high else "RETEST"
+
+
+def check_probe(section, plan, length, probe, readings):
+    """Checks every number and verdict in a probe's part of the report, and returns its verdict."""
+    missing = plan["missing"]
+    gap_low, gap_high = missing["celsius"]["low"], missing["celsius"]["high"]
+    logged = [allowed_at(second, probe, readings) for second in range(length)]
+    bands = [band or (Decimal(gap_low), Decimal(gap_high)) for band in logged]
+    coldest, warmest = zip(*bands)
+    low, high = plan["storage_celsius"]["low"], plan["storage_celsius"]["high"]
+
+    def row(pattern):
+        return re.search(pattern + r" .* (PASS|FAIL|RETEST)\n", section).groups()
+
+    least, most, mkt_verdict = row(r"Mean kinetic temperature +(\S+) to (\S+)")
+    least, most = Decimal(least), Decimal(most)
+    assert -MODEL_ERROR <= mkt(coldest, plan["mkt_constant_kelvin"]) - least <= MOST_SLACK
+    assert -MODEL_ERROR <= most - mkt(warmest, plan["mkt_constant_kelvin"]) <= MOST_SLACK
+    assert mkt_verdict == judge(least, most, **plan["mkt_celsius"])
+
+    verdicts = [mkt_verdict]
+    for kind, least, most in [
+        ("warm", sum(t > high for t in coldest), sum(t > high for t in warmest)),
+        ("cold", sum(t < low for t in warmest), sum(t < low for t in coldest)),
+    ]:
+        verdicts.append(judge(least, most, 0, plan[f"max_{kind}_seconds"]))
+        assert row(rf"Too {kind} +(\d+) to (\d+)") == (str(least), str(most), verdicts[-1])
+
+    gaps = [len(gap) for gap in "".join("x" if band is None else " " for band in logged).split()]
+    total, longest = sum(gaps), max(gaps, default=0)
+    is_doubtful = (
+        total == length
+        or total > missing.get("max_seconds", length)
+        or longest > missing.get("max_gap_seconds", length)
+        or (total > 0 and (max(coldest) > gap_high or min(warmest) < gap_low))
+    )
+    verdicts.append("RETEST" if is_doubtful else "PASS")
+    assert row(r"Missing +(\d+) s, longest gap (\d+)") == (str(total), str(longest), verdicts[-1])
+
+    inside = sum(low <= a and b <= high for a, b in bands)
+    outside = sum(b < low or a > high for a, b in bands)
+    assert f": {inside} inside, {outside} outside, {length - inside - outside} uncertain" in section
+    assert section.startswith(f"Probe {probe['name']}: {worst(verdicts)}\n")
+    return worst(verdicts)
+
+
+def random_plan(rng, length, center):
+    def limits(reach):
+        return {"low": center - rng.randint(1, reach), "high": center + rng.randint(1, reach)}
+
+    amounts = [name for name in ("max_seconds", "max_gap_seconds") if rng.random() < 0.3]
+    return {
+        "start": timestamp(0),
+        "end": timestamp(length),
+        "mkt_constant_kelvin": rng.choice([100, 10_000, 10_000, 30_000, 1_000_000]),
+        "mkt_celsius": limits(6),
+        "storage_celsius": limits(5),
+        "max_warm_seconds": rng.randint(0, length),
+        "max_cold_seconds": rng.randint(0, length),
+        "missing": {"celsius": limits(8), **{name: rng.randint(0, 30) for name in amounts}},
+        "probes": [
+            {
+                "name": name,
+                "accuracy_celsius": rng.choice([0, 0.25, 0.5]),
+                "resolution_celsius": rng.choice([0, 0.0625, 0.5, 1]),
+                "rounding": rng.choice(["nearest", "down", "up", "toward_zero"]),
+                "interval_seconds": rng.randint(1, 30),
+            }
+            for name in "abc"[: rng.randint(1, 3)]
+        ],
+    }
+
+
+def check_run(seed):
+    rng = random.Random(seed)
+    length, center = rng.randint(1, 120), rng.choice([5, 5, 0, -20, -80])
+    plan = random_plan(rng, length, center)
+    with open("plan.json", "w") as file:
+        json.dump(plan, file)
+
+    logs = {}
+    for probe in plan["probes"]:
+        times = rng.sample(range(-20, length + 20), rng.randint(0, 40))
+        spread = rng.randint(0, 8)
+        readings = {at: center + Decimal(rng.randint(-spread, spread)) / 2 for at in times}
+        logs[probe["name"]] = readings
+        with open(probe["name"], "w") as file:
+            file.write(f"time,{probe['name']}\n")
+            file.writelines(f"{timestamp(at)},{shown}\n" for at, shown in readings.items())
+
+    command = [os.environ["PROGRAM"], "plan.json", *logs]
+    result = subprocess.run(command, capture_output=True, encoding="utf-8")
+    try:
+        _, *sections, ending = result.stdout.split("\n\n")
+        verdict = worst([
+            check_probe(section + "\n", plan, length, probe, logs[probe["name"]])
+            for section, probe in zip(sections, plan["probes"], strict=True)
+        ])
+        assert (ending, result.returncode) == (f"Run: {verdict}\n", EXIT_CODES[verdict])
+    except Exception:
+        print(f"seed {seed}: {plan}\n{result.stdout}{result.stderr}")
+        raise
+    return verdict
+
+
+seen = Counter(check_run(seed) for seed in range(1000))
+assert all(seen[verdict] >= 50 for verdict in EXIT_CODES), f"the runs are too alike: {seen}"
+print(seen)
