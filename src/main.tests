@@ -84,11 +84,13 @@ test "damaged input gets a whole report or a refusal" (is_plan: Bool, position: 
   with_example(() => {
     write_file(if is_plan { "plan" } else { "log" }, damaged)
     result = run_command("plan log")
-    match result.exit_code {
-      0 => expect result.stdout.ends_with("\nRun: PASS\n")
-      1 => expect result.stdout.ends_with("\nRun: FAIL\n")
-      3 => expect result.stdout.ends_with("\nRun: RETEST\n")
-      else => expect result.exit_code == 2 and result.stdout == "" and result.stderr != ""
+    if result.exit_code == 2 {
+      expect result.stdout == "" and result.stderr != ""
+    } else {
+      verdicts: List<(u8, Str)> = [(0, "PASS"), (1, "FAIL"), (3, "RETEST")]
+      expect verdicts.any(((code, word)) => {
+        result.exit_code == code and result.stdout.ends_with("\nRun: {word}\n")
+      })
     }
   })
 }
