@@ -46,6 +46,7 @@ pub fn lower(x: Exponent) -> Fraction {
 
   var value: Fraction = one - Int(divide_up(x.numerator * (one / steps), x.denominator))
   for done in 0..squarings {
+    // The value is at most (1 - x/n)^(2^done).
     invariant is_at_most_power(value, one, scaled_n - x.numerator, scaled_n, done)
 
     next = Int(i128(value) * value / one)
@@ -67,6 +68,7 @@ pub fn upper(x: Exponent) -> Fraction {
   var value: Fraction = Int(divide_up(i128(one) * one, one + step))
   proof ratios_chain(scaled_n, scaled_n + x.numerator, one, one + step, value, one)
   for done in 0..squarings {
+    // The value is at least 1 / (1 + x/n)^(2^done).
     invariant is_at_least_power(value, one, scaled_n, scaled_n + x.numerator, done)
 
     next = Int(divide_up(i128(value) * value, one))
@@ -84,10 +86,6 @@ pub proof fn ratios_chain(a: Int, b: Int, c: Int, d: Int, e: Int, f: Int) {
   require b >= 0, d > 0, f >= 0, a * d <= b * c, c * f <= d * e
 
   claim a * f <= b * e
-
-  mul_monotonic(a * d, b * c, f)
-  mul_monotonic(c * f, d * e, b)
-  prove (a * f) * d <= (b * e) * d
 }
 
 // If a/b <= c/d, the same goes for their squares.
@@ -95,10 +93,6 @@ proof fn ratios_square(a: Int, b: Int, c: Int, d: Int) {
   require a >= 0, d >= 0, a * d <= b * c
 
   claim (a * a) * (d * d) <= (b * b) * (c * c)
-
-  mul_nonnegative(a, d)
-  mul_monotonic(a * d, b * c, a * d)
-  mul_monotonic(a * d, b * c, b * c)
 }
 
 proof fn square_from_below(value: Int, next: Int, top: Int, bottom: Int, times: Int) {
@@ -108,14 +102,6 @@ proof fn square_from_below(value: Int, next: Int, top: Int, bottom: Int, times: 
   claim is_at_most_power(next, one, top, bottom, times + 1)
 
   ratios_square(value, one, squared(top, times), squared(bottom, times))
-  ratios_chain(
-    next,
-    one,
-    value * value,
-    one * one,
-    squared(top, times + 1),
-    squared(bottom, times + 1),
-  )
 }
 
 proof fn square_from_above(value: Int, next: Int, top: Int, bottom: Int, times: Int) {
@@ -125,12 +111,4 @@ proof fn square_from_above(value: Int, next: Int, top: Int, bottom: Int, times: 
   claim is_at_least_power(next, one, top, bottom, times + 1)
 
   ratios_square(squared(top, times), squared(bottom, times), value, one)
-  ratios_chain(
-    squared(top, times + 1),
-    squared(bottom, times + 1),
-    value * value,
-    one * one,
-    next,
-    one,
-  )
 }

@@ -93,6 +93,8 @@ pub fn Timeline.of(evidence: Evidence) -> Timeline {
   for index, reading in evidence.readings {
     invariant tiles(spans, done), done <= length
     invariant spans.sum(span => span.seconds()) == done
+
+    // The evidence backs each span so far, and no earlier reading stands after them.
     invariant every span in spans { evidence.supports(span) }
     invariant index == evidence.readings.size or done <= max(evidence.readings[index].at, 0)
     invariant every earlier in 0..index {

@@ -54,8 +54,6 @@ pub proof fn bounds_hold_every_history(
   claim mkt_is_in(history, weight, band)
 
   extremes_enclose_history(timeline.spans, timeline.spans.size, constant, history, weight)
-  prove timeline.spans[..timeline.spans.size] == timeline.spans
-  prove history[..timeline.length] == history
   prove every reference: Celsius {
     if Scale { constant, reference }.confirms_upper(timeline, band.high) {
       top_total(timeline.spans, weight) <= timeline.length * weight(band.high)
@@ -126,7 +124,6 @@ proof fn weights_enclose(scale: Scale, temperature: Celsius, weight: fn(Celsius)
   n = scale.exponent(temperature).denominator * steps
   light = weight(temperature)
   heavy = weight(scale.reference)
-  prove is_exponential_step(light, heavy, temperature, scale.reference, scale.constant)
   decay.ratios_chain(
     scale.least_weight(temperature),
     one,
