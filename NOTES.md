@@ -23,3 +23,16 @@
 4. Exponentials and logarithms are always rounded outward.
 5. Seconds inside, outside and uncertain add up exactly to the run's length.
 6. No reading is guessed at or silently dropped. Input that can't be understood gets no verdict.
+
+## Other rules
+
+- A run includes its first second and not the second at which it ends.
+- A reading from before the run counts for as much of its interval as falls in the run.
+- A reading that comes late leaves missing seconds. To allow for jitter, lengthen the interval.
+- An empty cell is the same as no row, so it doesn't cut the previous reading's interval short.
+- A reading needn't be a multiple of its probe's resolution, since calibration may have shifted it.
+- Logs are checked in full, so a bad cell or a conflict is refused even if it's outside the run.
+- A sure failure outranks a retest, for a probe and for the run.
+- A probe fails only if one criterion fails in every history. If every history fails, but not all by
+  the same criterion, it needs a retest.
+- One plan's limits apply to all of its probes.
