@@ -53,6 +53,33 @@ test "a log from another day proves nothing" with scenarios {
   })
 }
 
+// Judges the example's probe "top", whose one gap lasts 600 s, with other limits on what's missing.
+// Returns its heading, its row "Missing" without the padding, and its reasons for a retest.
+fn top_lines(limits: Str) -> List<Text> {
+  stated = ",\n    \"max_seconds\": 1800,\n    \"max_gap_seconds\": 1200"
+  write_file("plan", example_plan.replace(stated, limits))
+  section = run_command("plan log").stdout.split_text("\n\n").list()[1].lines()
+  [section[0], section[4]].map(line => line.words().list().join(" "))
+    + section[6..].map(line => copy line.trim())
+}
+
+test "the report gives the limits on missing time, and each one that's broken" with scenarios {
+  with_example(() => {
+    row = "Missing 600 s, longest gap 600 s allowed"
+    too_much = "More time is missing than the plan allows."
+    too_long = "A gap is longer than the plan allows."
+    expect top_lines("") == ["Probe top: PASS", "{row} any PASS"]
+    expect top_lines(`, "max_seconds": 600`) == ["Probe top: PASS", "{row} 600 s PASS"]
+    expect top_lines(`, "max_gap_seconds": 600`) == ["Probe top: PASS", "{row} any, gap 600 s PASS"]
+    expect top_lines(`, "max_seconds": 599`)
+      == ["Probe top: RETEST", "{row} 599 s RETEST", too_much]
+    expect top_lines(`, "max_gap_seconds": 599`)
+      == ["Probe top: RETEST", "{row} any, gap 599 s RETEST", too_long]
+    expect top_lines(`, "max_seconds": 0, "max_gap_seconds": 0`)
+      == ["Probe top: RETEST", "{row} 0 s, gap 0 s RETEST", too_much, too_long]
+  })
+}
+
 test "input that can't be used gets no verdict" with scenarios {
   with_example(() => {
     write_file("other", "time,top\n2027-01-04T08:00:00Z,4.7\n")

@@ -20,6 +20,12 @@ MODEL_ERROR = Decimal("1e-40")
 MOST_SLACK = Decimal("0.00001")
 START = datetime(2027, 1, 4, tzinfo=timezone.utc)
 EXIT_CODES = {"PASS": 0, "FAIL": 1, "RETEST": 3}
+DOUBTS = [
+    "No reading covers any of the run.",
+    "More time is missing than the plan allows.",
+    "A gap is longer than the plan allows.",
+    "A reading is outside the limits for missing readings, so a gap may be too.",
+]
 
 
 def timestamp(second):
@@ -68,8 +74,12 @@ def judge(least, most, low, high):
     return "FAIL" if most < low or least > high else "RETEST"
 
 
+def limits_text(limits):
+    return f"{limits['low']} to {limits['high']} °C"
+
+
 def check_probe(section, plan, length, probe, readings):
-    """Checks every number and verdict in a probe's part of the report, and returns its verdict."""
+    """Checks every line of a probe's part of the report, and returns its verdict and its doubts."""
     missing = plan["missing"]
     gap_low, gap_high = missing["celsius"]["low"], missing["celsius"]["high"]
     logged = [allowed_at(second, probe, readings) for second in range(length)]
@@ -77,39 +87,50 @@ def check_probe(section, plan, length, probe, readings):
     coldest, warmest = zip(*bands)
     low, high = plan["storage_celsius"]["low"], plan["storage_celsius"]["high"]
 
-    def row(pattern):
-        return re.search(pattern + r" .* (PASS|FAIL|RETEST)\n", section).groups()
-
-    least, most, mkt_verdict = row(r"Mean kinetic temperature +(\S+) to (\S+)")
-    least, most = Decimal(least), Decimal(most)
+    least, most = map(Decimal, re.search(r"temperature +(\S+) to (\S+)", section).groups())
     assert -MODEL_ERROR <= mkt(coldest, plan["mkt_constant_kelvin"]) - least <= MOST_SLACK
     assert -MODEL_ERROR <= most - mkt(warmest, plan["mkt_constant_kelvin"]) <= MOST_SLACK
-    assert mkt_verdict == judge(least, most, **plan["mkt_celsius"])
+    checks = [[
+        "Mean kinetic temperature",
+        f"{least:.6f} to {most:.6f} °C",
+        f"allowed {limits_text(plan['mkt_celsius'])}",
+        judge(least, most, **plan["mkt_celsius"]),
+    ]]
 
-    verdicts = [mkt_verdict]
     for kind, least, most in [
         ("warm", sum(t > high for t in coldest), sum(t > high for t in warmest)),
         ("cold", sum(t < low for t in warmest), sum(t < low for t in coldest)),
     ]:
-        verdicts.append(judge(least, most, 0, plan[f"max_{kind}_seconds"]))
-        assert row(rf"Too {kind} +(\d+) to (\d+)") == (str(least), str(most), verdicts[-1])
+        limit = plan[f"max_{kind}_seconds"]
+        verdict = judge(least, most, 0, limit)
+        checks.append([f"Too {kind}", f"{least} to {most} s", f"allowed {limit} s", verdict])
 
     gaps = [len(gap) for gap in "".join("x" if band is None else " " for band in logged).split()]
     total, longest = sum(gaps), max(gaps, default=0)
-    is_doubtful = (
-        total == length
-        or total > missing.get("max_seconds", length)
-        or longest > missing.get("max_gap_seconds", length)
-        or (total > 0 and (max(coldest) > gap_high or min(warmest) < gap_low))
-    )
-    verdicts.append("RETEST" if is_doubtful else "PASS")
-    assert row(r"Missing +(\d+) s, longest gap (\d+)") == (str(total), str(longest), verdicts[-1])
+    conditions = [
+        total == length,
+        total > missing.get("max_seconds", length),
+        longest > missing.get("max_gap_seconds", length),
+        total > 0 and (max(coldest) > gap_high or min(warmest) < gap_low),
+    ]
+    doubts = [doubt for doubt, holds in zip(DOUBTS, conditions, strict=True) if holds]
+    allowed = f"allowed {missing['max_seconds']} s" if "max_seconds" in missing else "allowed any"
+    if "max_gap_seconds" in missing:
+        allowed += f", gap {missing['max_gap_seconds']} s"
+    verdict = "RETEST" if doubts else "PASS"
+    checks.append(["Missing", f"{total} s, longest gap {longest} s", allowed, verdict])
 
     inside = sum(low <= a and b <= high for a, b in bands)
     outside = sum(b < low or a > high for a, b in bands)
-    assert f": {inside} inside, {outside} outside, {length - inside - outside} uncertain" in section
-    assert section.startswith(f"Probe {probe['name']}: {worst(verdicts)}\n")
-    return worst(verdicts)
+    counts = f"{inside} inside, {outside} outside, {length - inside - outside} uncertain"
+    verdict = worst([check[-1] for check in checks])
+    assert [re.split("  +", line.strip()) for line in section.splitlines()] == [
+        [f"Probe {probe['name']}: {verdict}"],
+        *checks,
+        [f"Seconds against {limits_text(plan['storage_celsius'])}: {counts}"],
+        *([doubt] for doubt in doubts),
+    ]
+    return verdict, doubts
 
 
 def random_plan(rng, length, center):
@@ -160,17 +181,18 @@ def check_run(seed):
     result = subprocess.run(command, capture_output=True, encoding="utf-8")
     try:
         _, *sections, ending = result.stdout.split("\n\n")
-        verdict = worst([
-            check_probe(section + "\n", plan, length, probe, logs[probe["name"]])
+        verdicts, doubts = zip(*(
+            check_probe(section, plan, length, probe, logs[probe["name"]])
             for section, probe in zip(sections, plan["probes"], strict=True)
-        ])
+        ))
+        verdict = worst(verdicts)
         assert (ending, result.returncode) == (f"Run: {verdict}\n", EXIT_CODES[verdict])
     except Exception:
         print(f"seed {seed}: {plan}\n{result.stdout}{result.stderr}")
         raise
-    return verdict
+    return {verdict}.union(*doubts)
 
 
-seen = Counter(check_run(seed) for seed in range(1000))
-assert all(seen[verdict] >= 50 for verdict in EXIT_CODES), f"the runs are too alike: {seen}"
+seen = Counter(outcome for seed in range(1000) for outcome in check_run(seed))
+assert all(seen[outcome] >= 50 for outcome in [*EXIT_CODES, *DOUBTS]), f"too alike: {seen}"
 print(seen)
