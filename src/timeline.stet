@@ -1,6 +1,8 @@
 // Cuts a run into spans of time, each with the temperatures that a probe's log allows during it.
+part proofs/timeline
+
 import ./probe { Probe }
-import ./temperature { Band, Celsius, Stated }
+import ./temperature { Band, Celsius, Degrees, Stated }
 
 // More than the years 0 to 9999, which is all that a timestamp can name.
 pub const max_seconds = 400_000_000_000
@@ -119,10 +121,4 @@ fn Evidence.gap(self, from: Seconds, to: Seconds) -> Span {
   require from < to
 
   Span { from, to, band: @missing_limits, is_missing: true }
-}
-
-pub proof fn spans_hold_every_history(evidence: Evidence, spans: [Span], history: [Celsius]) {
-  require evidence.allows(history), every span in spans { evidence.supports(span) }
-
-  claim stays_within(history, spans)
 }

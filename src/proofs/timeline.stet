@@ -1,0 +1,65 @@
+// Which histories a probe's evidence allows: the true one, and so at least one.
+part of timeline
+
+pub proof fn spans_hold_every_history(evidence: Evidence, spans: [Span], history: [Celsius]) {
+  require evidence.allows(history), every span in spans { evidence.supports(span) }
+
+  claim stays_within(history, spans)
+}
+
+// If the probe is as accurate as the plan says, and the cabinet kept to the limits for missing
+// readings, then the history that it really had is allowed. `sensed` is what the probe sensed.
+pub proof fn the_true_history_is_allowed(
+  evidence: Evidence,
+  history: [Celsius],
+  sensed: [Celsius],
+) {
+  require history.size == evidence.run_length, sensed.size == evidence.run_length
+  require every second, temperature in history {
+    (sensed[second].units - temperature.units).abs() <= evidence.probe.accuracy.units
+  }
+
+  require every second, temperature in history {
+    (if evidence.is_missing(second) { evidence.missing_limits.has(temperature) })
+      and every index, reading in evidence.readings {
+        if evidence.stands(index, second) { evidence.probe.can_show(sensed[second], reading.shown) }
+      }
+  }
+
+  claim evidence.allows(history)
+}
+
+// The history in which every reading is exactly right, and each gap is as cold as it may be.
+pub spec fn Evidence.face_value(self) -> [Celsius] {
+  range_list(0, @run_length).map(second => @face_value_at(second))
+}
+
+spec fn Evidence.face_value_at(self, second: Int) -> Celsius {
+  index = range_list(0, @readings.size).find_where(each => @stands(each, second))
+    else return @missing_limits.low
+  @readings[index].shown
+}
+
+// So what's proved of every allowed history is never true just because there is none.
+pub proof fn some_history_is_allowed(evidence: Evidence) {
+  claim evidence.allows(evidence.face_value())
+
+  history = evidence.face_value()
+  prove every second in 0..evidence.run_length {
+    every index, reading in evidence.readings {
+      if evidence.stands(index, second) { history[second] == reading.shown }
+    }
+  } by {
+    one_reading_stands(evidence, second)
+  }
+
+  the_true_history_is_allowed(evidence, history, history)
+}
+
+proof fn one_reading_stands(evidence: Evidence, second: Int) {
+  claim every later in 0..evidence.readings.size {
+    every earlier in 0..later {
+      not (evidence.stands(earlier, second) and evidence.stands(later, second))
+    }
+  }
+}
