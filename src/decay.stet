@@ -89,7 +89,7 @@ pub proof fn ratios_chain(a: Int, b: Int, c: Int, d: Int, e: Int, f: Int) {
 }
 
 // If a/b <= c/d, the same goes for their squares.
-proof fn ratios_square(a: Int, b: Int, c: Int, d: Int) {
+pub proof fn ratios_square(a: Int, b: Int, c: Int, d: Int) {
   require a >= 0, d >= 0, a * d <= b * c
 
   claim (a * a) * (d * d) <= (b * b) * (c * c)

@@ -3,7 +3,7 @@
 // A temperature T, in kelvins, has the weight exp(-constant / T), and a history's MKT is the one
 // temperature whose weight is the history's mean weight. Weights rise with temperature, so the
 // bounds come from the history that's always at the top of its band, and the one at the bottom.
-part proofs/mkt
+part proofs/mkt, proofs/weight
 
 import ./decay { Exponent, Fraction, is_at_least_power, is_at_most_power, one, squarings, steps }
 import ./temperature { Band, Celsius, Degrees }
@@ -21,6 +21,7 @@ const absolute_zero: Degrees = -273.15
 //
 // A weight here is a whole number of any size, so it can be as near as you like to a multiple of
 // the true exponential, and multiplying all weights alike doesn't change an MKT.
+// `some_weight_is_exponential` proves that there is such a weight.
 pub spec fn is_exponential(weight: fn(Celsius) -> Int, constant: Constant) -> Bool {
   every cooler: Celsius {
     every warmer: Celsius {

@@ -3,7 +3,7 @@ import ./excursions { Excursions, SecondsRange, cold_seconds, warm_seconds }
 import ./gaps { Allowance, Gaps }
 import ./mkt
 import ./temperature { Band, Celsius }
-import ./timeline { Evidence, Seconds, Timeline, spans_hold_every_history }
+import ./timeline { Evidence, Seconds, Timeline, some_history_is_allowed, spans_hold_every_history }
 
 pub type Verdict = passed | retest | failed
 
@@ -124,4 +124,31 @@ pub proof fn assessments_hold_for_every_history(
     spans_hold_every_history(evidence, timeline.spans, history)
     mkt.bounds_hold_every_history(found.mkt, timeline, criteria.constant, history, weight)
   }
+}
+
+// The conditions above can all be met at once, for any evidence and criteria. So behind each pass
+// there's a history that passes, and behind each failure there's one that fails.
+pub proof fn assessments_hold_for_some_history(
+  found: Assessment,
+  evidence: Evidence,
+  criteria: Criteria,
+) {
+  require found.follows_from(evidence, criteria)
+
+  spec history = evidence.face_value()
+  spec is_accepted =
+    criteria.accept(history, temperature => mkt.sample_weight(criteria.constant, temperature))
+
+  claim if found.verdict(criteria) == :passed { is_accepted }
+  claim if found.verdict(criteria) == :failed { not is_accepted }
+
+  some_history_is_allowed(evidence)
+  mkt.some_weight_is_exponential(criteria.constant)
+  assessments_hold_for_every_history(
+    found,
+    evidence,
+    criteria,
+    history,
+    temperature => mkt.sample_weight(criteria.constant, temperature),
+  )
 }
