@@ -1,6 +1,7 @@
 // Decides whether a log is complete enough for its bounds to count as a pass.
-import ./temperature { Band }
-import ./timeline { Seconds, Timeline }
+part proofs/gaps
+
+import ./timeline { Evidence, Seconds, Span, Timeline, end_of, one_reading_stands }
 
 // How much may be missing. An amount that's none has no limit.
 pub data Allowance { max_seconds: Seconds? = none, max_gap_seconds: Seconds? = none }
@@ -15,15 +16,69 @@ pub data Gaps {
 
 pub type Doubt = no_readings | too_much_missing | gap_too_long | limits_contradicted
 
-pub fn measure(timeline: Timeline, missing_limits: Band) -> Gaps {
+// These definitions go second by second over the readings, and know nothing of spans.
+pub spec fn missing_seconds(evidence: Evidence) -> Int {
+  range_list(0, evidence.run_length).count(second => evidence.is_missing(second))
+}
+
+// Whether the run has this many missing seconds in a row.
+pub spec fn has_gap(evidence: Evidence, seconds: Int) -> Bool {
+  any from in 0..=evidence.run_length { is_gap(evidence, from, from + seconds) }
+}
+
+pub spec fn is_gap(evidence: Evidence, from: Int, to: Int) -> Bool {
+  0 <= from <= to <= evidence.run_length
+    and every second in from..to { evidence.is_missing(second) }
+}
+
+// Whether some reading that stands during the run is surely outside the limits for missing ones.
+pub spec fn leaves_missing_limits(evidence: Evidence) -> Bool {
+  any second in 0..evidence.run_length { is_surely_outside(evidence, second) }
+}
+
+pub spec fn is_surely_outside(evidence: Evidence, second: Int) -> Bool {
+  any index, reading in evidence.readings {
+    evidence.stands(index, second)
+      and not evidence.probe.band(reading.shown).overlaps(evidence.missing_limits)
+  }
+}
+
+pub spec fn Gaps.describe(self, evidence: Evidence) -> Bool {
+  @seconds == missing_seconds(evidence)
+    and has_gap(evidence, @longest)
+    and not has_gap(evidence, @longest + 1)
+    and @is_whole_run == is_gap(evidence, 0, evidence.run_length)
+    and @are_limits_contradicted == (has_gap(evidence, 1) and leaves_missing_limits(evidence))
+}
+
+pub fn measure(timeline: Timeline, evidence: Evidence) -> Gaps {
+  proved require timeline.is_of(evidence)
+  claim result.describe(evidence)
+
   missing = timeline.spans.filter(span => span.is_missing).map(span => span.seconds())
+  proof spans_count_missing(timeline, evidence, timeline.spans.size)
   seconds = missing.sum()
+  longest = missing.max() else 0
+  prove seconds == missing_seconds(evidence)
+  proof longest_span_is_longest_gap(timeline, evidence, longest)
+  proof count_tells_gaps(evidence)
+  proof spans_leave_limits(timeline, evidence)
   Gaps {
     seconds,
-    longest: missing.max() else 0,
+    longest,
     is_whole_run: seconds == timeline.length,
     are_limits_contradicted: seconds > 0
-      and timeline.spans.any(span => not span.band.overlaps(missing_limits)),
+      and timeline.spans.any(span => not span.band.overlaps(evidence.missing_limits)),
+  }
+}
+
+// Whether the evidence gives this reason for a retest.
+pub spec fn Doubt.applies(self, evidence: Evidence, allowance: Allowance) -> Bool {
+  match self {
+    :no_readings => is_gap(evidence, 0, evidence.run_length)
+    :too_much_missing => allowance.max_seconds is some(limit) and missing_seconds(evidence) > limit
+    :gap_too_long => allowance.max_gap_seconds is some(limit) and has_gap(evidence, limit + 1)
+    :limits_contradicted => has_gap(evidence, 1) and leaves_missing_limits(evidence)
   }
 }
 

@@ -61,9 +61,17 @@ pub spec fn tiles(spans: [Span], end: Int) -> Bool {
     and every index, span in spans { span.from == end_of(spans, index) and span.to <= end }
 }
 
+// Whether each gap is one span, so that cutting it up can't make it look shorter.
+pub spec fn are_gaps_whole(spans: [Span]) -> Bool {
+  every index in 1..spans.size {
+    not (spans[index - 1].is_missing and spans[index].is_missing)
+  }
+}
+
 pub type Timeline { pub readonly length: Length, pub readonly spans: List<Span> }
   claim tiles(@spans, @length)
   claim @spans.sum(span => span.seconds()) == @length
+  claim are_gaps_whole(@spans)
 
 pub spec fn stays_within(history: [Celsius], spans: [Span]) -> Bool {
   every span in spans {
@@ -86,15 +94,19 @@ pub spec fn Evidence.supports(self, span: Span) -> Bool {
     }
 }
 
+pub spec fn Timeline.is_of(self, evidence: Evidence) -> Bool {
+  @length == evidence.run_length and every span in @spans { evidence.supports(span) }
+}
+
 pub fn Timeline.of(evidence: Evidence) -> Timeline {
-  claim result.length == evidence.run_length
-  claim every span in result.spans { evidence.supports(span) }
+  claim result.is_of(evidence)
 
   length = evidence.run_length
   var spans = List<Span>(), done: Seconds = 0
   for index, reading in evidence.readings {
     invariant tiles(spans, done), done <= length
     invariant spans.sum(span => span.seconds()) == done
+    invariant are_gaps_whole(spans), spans.is_empty() or not spans[spans.size - 1].is_missing
 
     // The evidence backs each span so far, and no earlier reading stands after them.
     invariant every span in spans { evidence.supports(span) }

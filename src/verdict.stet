@@ -1,6 +1,6 @@
 // Decides what one probe's evidence proves, and what that means for the run.
 import ./excursions { Excursions, SecondsRange, cold_seconds, warm_seconds }
-import ./gaps { Allowance, Gaps }
+import ./gaps { Allowance, Doubt, Gaps, has_gap, leaves_missing_limits, missing_seconds }
 import ./mkt
 import ./temperature { Band, Celsius }
 import ./timeline { Evidence, Seconds, Timeline, some_history_is_allowed, spans_hold_every_history }
@@ -34,7 +34,7 @@ pub fn assess(evidence: Evidence, criteria: Criteria) -> Assessment {
   Assessment {
     mkt: mkt.bounds(timeline, criteria.constant),
     excursions: excursions.tally(timeline, criteria.storage),
-    gaps: gaps.measure(timeline, evidence.missing_limits),
+    gaps: gaps.measure(timeline, evidence),
   }
 }
 
@@ -84,7 +84,8 @@ pub fn worst(verdicts: [Verdict]) -> Verdict {
 
 // What `assess` establishes, and the lemma below starts from.
 pub spec fn Assessment.follows_from(self, evidence: Evidence, criteria: Criteria) -> Bool {
-  any timeline: Timeline { @follows_through(timeline, evidence, criteria) }
+  @gaps.describe(evidence)
+    and any timeline: Timeline { @follows_through(timeline, evidence, criteria) }
 }
 
 spec fn Assessment.follows_through(
@@ -93,8 +94,7 @@ spec fn Assessment.follows_through(
   evidence: Evidence,
   criteria: Criteria,
 ) -> Bool {
-  timeline.length == evidence.run_length
-    and (every span in timeline.spans { evidence.supports(span) })
+  timeline.is_of(evidence)
     and mkt.is_confirmed(@mkt, timeline, criteria.constant)
     and @excursions.enclose_all(timeline, criteria.storage)
 }
@@ -126,8 +126,30 @@ pub proof fn assessments_hold_for_every_history(
   }
 }
 
-// The conditions above can all be met at once, for any evidence and criteria. So behind each pass
-// there's a history that passes, and behind each failure there's one that fails.
+// What an assessment promises about the missing time. A pass never rests on more of it than the
+// plan allows, or on no readings at all, and a log is never faulted without a reason.
+pub proof fn assessments_judge_gaps(found: Assessment, evidence: Evidence, criteria: Criteria) {
+  require found.follows_from(evidence, criteria)
+
+  spec allowance = criteria.allowance
+
+  claim (found.gaps_verdict(criteria) == :passed)
+    == every doubt: Doubt { not doubt.applies(evidence, allowance) }
+  claim found.gaps_verdict(criteria) != :failed
+  claim if found.verdict(criteria) == :passed {
+    missing_seconds(evidence) < evidence.run_length
+      and (if allowance.max_seconds is some(limit) { missing_seconds(evidence) <= limit })
+      and (if allowance.max_gap_seconds is some(limit) { not has_gap(evidence, limit + 1) })
+      and (missing_seconds(evidence) == 0 or not leaves_missing_limits(evidence))
+  }
+
+  gaps.doubts_follow_from_evidence(found.gaps, evidence, allowance)
+  gaps.count_tells_gaps(evidence)
+}
+
+// The conditions of `assessments_hold_for_every_history` can all be met at once, for any evidence
+// and criteria. So behind each pass there's a history that passes, and behind each failure there's
+// one that fails.
 pub proof fn assessments_hold_for_some_history(
   found: Assessment,
   evidence: Evidence,

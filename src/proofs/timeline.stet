@@ -56,7 +56,7 @@ pub proof fn some_history_is_allowed(evidence: Evidence) {
   the_true_history_is_allowed(evidence, history, history)
 }
 
-proof fn one_reading_stands(evidence: Evidence, second: Int) {
+pub proof fn one_reading_stands(evidence: Evidence, second: Int) {
   claim every later in 0..evidence.readings.size {
     every earlier in 0..later {
       not (evidence.stands(earlier, second) and evidence.stands(later, second))

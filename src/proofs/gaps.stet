@@ -1,0 +1,122 @@
+// Why measuring a timeline's spans gives the same answers as going second by second.
+part of gaps
+
+// A span is missing at all of its seconds, or at none.
+proof fn span_is_uniform(evidence: Evidence, span: Span) {
+  require evidence.supports(span)
+
+  claim every second in span.from..span.to { evidence.is_missing(second) == span.is_missing }
+}
+
+// The index of the span that has this second, among the first `count`.
+spec fn span_at(spans: [Span], count: Int, second: Int) -> Int {
+  decreases count
+  claim if 0 < count <= spans.size and 0 <= second < end_of(spans, count) {
+    0 <= result < count and end_of(spans, result) <= second < spans[result].to
+  }
+
+  if count <= 1 or second >= end_of(spans, count - 1) {
+    count - 1
+  } else {
+    span_at(spans, count - 1, second)
+  }
+}
+
+proof fn spans_count_missing(timeline: Timeline, evidence: Evidence, count: Int) {
+  require timeline.is_of(evidence), 0 <= count <= timeline.spans.size
+  decreases count
+
+  claim timeline.spans[..count].sum(span => if span.is_missing { span.to - span.from } else { 0 })
+    == range_list(0, end_of(timeline.spans, count)).count(second => evidence.is_missing(second))
+
+  if count > 0 {
+    span = timeline.spans[count - 1]
+    spans_count_missing(timeline, evidence, count - 1)
+    span_is_uniform(evidence, span)
+    range_list_join(0, span.from, span.to)
+    prove range_list(span.from, span.to).count(second => evidence.is_missing(second))
+      == if span.is_missing { span.to - span.from } else { 0 }
+  }
+}
+
+pub proof fn count_tells_gaps(evidence: Evidence) {
+  claim (missing_seconds(evidence) > 0) == has_gap(evidence, 1)
+  claim (missing_seconds(evidence) == evidence.run_length)
+    == is_gap(evidence, 0, evidence.run_length)
+
+  prove every second in 0..evidence.run_length {
+    evidence.is_missing(second) == is_gap(evidence, second, second + 1)
+  }
+}
+
+proof fn longest_span_is_longest_gap(timeline: Timeline, evidence: Evidence, longest: Int) {
+  require timeline.is_of(evidence)
+  require every span in timeline.spans {
+    if span.is_missing { span.to - span.from <= longest }
+  }
+
+  require longest == 0
+    or any span in timeline.spans { span.is_missing and span.to - span.from == longest }
+
+  claim has_gap(evidence, longest)
+  claim not has_gap(evidence, longest + 1)
+
+  prove is_gap(evidence, 0, 0)
+  prove every span in timeline.spans {
+    if span.is_missing { is_gap(evidence, span.from, span.to) }
+  }
+
+  prove every from in 0..evidence.run_length { not is_gap(evidence, from, from + longest + 1) } by {
+    index = span_at(timeline.spans, timeline.spans.size, from)
+    span_is_uniform(evidence, timeline.spans[index])
+    if timeline.spans.get(index + 1) is some(next) {
+      span_is_uniform(evidence, next)
+      prove not (evidence.is_missing(from) and evidence.is_missing(next.from))
+    }
+  }
+}
+
+proof fn spans_leave_limits(timeline: Timeline, evidence: Evidence) {
+  require timeline.is_of(evidence)
+
+  claim leaves_missing_limits(evidence)
+    == any span in timeline.spans { not span.band.overlaps(evidence.missing_limits) }
+
+  prove every span in timeline.spans {
+    if not span.band.overlaps(evidence.missing_limits) { is_surely_outside(evidence, span.from) }
+  }
+
+  prove every second in 0..evidence.run_length {
+    if is_surely_outside(evidence, second) {
+      any span in timeline.spans { not span.band.overlaps(evidence.missing_limits) }
+    }
+  } by {
+    span = timeline.spans[span_at(timeline.spans, timeline.spans.size, second)]
+    one_reading_stands(evidence, second)
+    prove not span.band.overlaps(evidence.missing_limits)
+  }
+}
+
+// A reason for a retest is given exactly when the evidence bears it out.
+pub proof fn doubts_follow_from_evidence(found: Gaps, evidence: Evidence, allowance: Allowance) {
+  require found.describe(evidence)
+
+  claim every doubt: Doubt {
+    found.doubts(allowance).has(doubt) == doubt.applies(evidence, allowance)
+  }
+
+  if allowance.max_gap_seconds is some(limit) {
+    shorter_gap_fits(evidence, limit + 1, found.longest)
+    shorter_gap_fits(evidence, found.longest + 1, limit + 1)
+  }
+}
+
+proof fn shorter_gap_fits(evidence: Evidence, shorter: Int, longer: Int) {
+  claim if 0 <= shorter <= longer and has_gap(evidence, longer) { has_gap(evidence, shorter) }
+
+  prove every from in 0..=evidence.run_length {
+    if 0 <= shorter <= longer and is_gap(evidence, from, from + longer) {
+      is_gap(evidence, from, from + shorter)
+    }
+  }
+}
