@@ -38,6 +38,8 @@ pub spec fn Excursions.enclose_all(self, timeline: Timeline, storage: Band) -> B
 }
 
 pub fn tally(timeline: Timeline, storage: Band) -> Excursions {
+  claim never panics
+  claim terminates
   claim result.inside + result.outside + result.uncertain == timeline.length
   claim result.outside == result.warm.least + result.cold.least
   claim result.enclose_all(timeline, storage)
@@ -54,6 +56,7 @@ pub fn tally(timeline: Timeline, storage: Band) -> Excursions {
   for index, span in spans {
     invariant counts.inside + counts.outside + counts.uncertain == end_of(spans, index)
     invariant counts.outside == counts.warm.least + counts.cold.least
+    invariant max(counts.warm.most, counts.cold.most) <= end_of(spans, index)
     invariant every history: List<Celsius> {
       if history.size == timeline.length and stays_within(history, spans) {
         counts.enclose(history[..end_of(spans, index)], storage)

@@ -53,6 +53,8 @@ pub spec fn Gaps.describe(self, evidence: Evidence) -> Bool {
 
 pub fn measure(timeline: Timeline, evidence: Evidence) -> Gaps {
   proved require timeline.is_of(evidence)
+  claim never panics
+  claim terminates
   claim result.describe(evidence)
 
   missing = timeline.spans.filter(span => span.is_missing).map(span => span.seconds())

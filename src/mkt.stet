@@ -55,10 +55,16 @@ pub spec fn mkt_is_in(history: [Celsius], weight: fn(Celsius) -> Int, band: Band
 }
 
 pub fn bounds(timeline: Timeline, constant: Constant) -> Band {
+  claim never panics
+  claim terminates
+
   // `bounds_hold_every_history` shows that every history's MKT is in such a band.
   claim is_confirmed(result, timeline, constant)
 
-  Band { low: lower_bound(timeline, constant), high: upper_bound(timeline, constant) }
+  low = lower_bound(timeline, constant)
+  high = upper_bound(timeline, constant)
+  proof bounds_are_in_order(low, high, timeline, constant)
+  Band { low, high }
 }
 
 // Weights are held as fractions of the weight of `reference`, the warmest temperature in play. So
@@ -91,15 +97,55 @@ fn Scale.most_weight(self, temperature: Celsius) -> Fraction {
   decay.upper(@exponent(temperature))
 }
 
+// Adds up the weights of the history that's always at the bottom of its band, rounding down.
+fn Scale.add_least_weights(self, timeline: Timeline) -> i128 {
+  proved require every span in timeline.spans { span.band.low <= @reference }
+  claim never panics
+  claim terminates
+  claim result == @least_total(timeline.spans)
+
+  var total: i128 = 0
+  for index, span in timeline.spans {
+    invariant total == @least_total(timeline.spans[..index])
+    invariant 0 <= total <= end_of(timeline.spans, index) * one
+
+    total += i128(span.seconds()) * @least_weight(span.band.low)
+  }
+
+  total
+}
+
+// Adds up the weights of the history that's always at the top of its band, rounding up.
+fn Scale.add_most_weights(self, timeline: Timeline) -> i128 {
+  proved require every span in timeline.spans { span.band.high <= @reference }
+  claim never panics
+  claim terminates
+  claim result == @most_total(timeline.spans)
+
+  var total: i128 = 0
+  for index, span in timeline.spans {
+    invariant total == @most_total(timeline.spans[..index])
+    invariant 0 <= total <= end_of(timeline.spans, index) * one
+
+    total += i128(span.seconds()) * @most_weight(span.band.high)
+  }
+
+  total
+}
+
 fn upper_bound(timeline: Timeline, constant: Constant) -> Celsius {
+  claim never panics
+  claim terminates
   claim any reference: Celsius {
     Scale { constant, reference }.confirms_upper(timeline, result)
   }
 
   extremes = extremes_of(timeline.spans.map(span => span.band.high))
   scale = Scale { constant, reference: extremes.high }
-  total = timeline.spans.sum(span => i128(span.seconds()) * scale.most_weight(span.band.high))
+  total = scale.add_most_weights(timeline)
   bound = tighten(extremes.high, toward: extremes.low, is_bound: candidate => {
+    // Without this step, the proof that nothing panics searches for many minutes.
+    prove candidate <= scale.reference
     total <= i128(timeline.length) * scale.least_weight(candidate)
   })
 
@@ -108,14 +154,17 @@ fn upper_bound(timeline: Timeline, constant: Constant) -> Celsius {
 }
 
 fn lower_bound(timeline: Timeline, constant: Constant) -> Celsius {
+  claim never panics
+  claim terminates
   claim any reference: Celsius {
     Scale { constant, reference }.confirms_lower(timeline, result)
   }
 
   extremes = extremes_of(timeline.spans.map(span => span.band.low))
   scale = Scale { constant, reference: extremes.high }
-  total = timeline.spans.sum(span => i128(span.seconds()) * scale.least_weight(span.band.low))
+  total = scale.add_least_weights(timeline)
   bound = tighten(extremes.low, toward: extremes.high, is_bound: candidate => {
+    prove candidate <= scale.reference  // As in `upper_bound`, this keeps the proof quick.
     i128(timeline.length) * scale.most_weight(candidate) <= total
   })
 
@@ -124,6 +173,7 @@ fn lower_bound(timeline: Timeline, constant: Constant) -> Celsius {
 }
 
 fn extremes_of(temperatures: [Celsius]) -> Band {
+  require temperatures.size > 0
   claim every temperature in temperatures { result.has(temperature) }
 
   low = temperatures.min() else panic("a timeline has at least one span")
@@ -140,6 +190,7 @@ fn tighten(known: Celsius, toward: Celsius, is_bound: pure fn(Celsius) -> Bool) 
 
   var bound = known, beyond = toward
   while (bound - beyond).units.abs() > 1 {
+    decreases (bound.units - beyond.units).abs()
     invariant known <= bound <= beyond <= toward or toward <= beyond <= bound <= known
 
     middle: Celsius = (bound + beyond).div(2, :floor)

@@ -7,6 +7,8 @@ pub data Outcome { assessments: List<Assessment>, verdict: Verdict }
 
 pub fn judge(probes: [Evidence], criteria: Criteria) -> Outcome {
   require probes.size > 0
+  claim never panics
+  claim terminates
   claim result.assessments.size == probes.size
   claim every index, found in result.assessments { found.follows_from(probes[index], criteria) }
   claim (result.verdict == :passed)

@@ -99,6 +99,8 @@ pub spec fn Timeline.is_of(self, evidence: Evidence) -> Bool {
 }
 
 pub fn Timeline.of(evidence: Evidence) -> Timeline {
+  claim never panics
+  claim terminates
   claim result.is_of(evidence)
 
   length = evidence.run_length

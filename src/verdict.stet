@@ -26,6 +26,8 @@ pub spec fn Criteria.accept(self, history: [Celsius], weight: fn(Celsius) -> Int
 pub data Assessment { mkt: Band, excursions: Excursions, gaps: Gaps }
 
 pub fn assess(evidence: Evidence, criteria: Criteria) -> Assessment {
+  claim never panics
+  claim terminates
   claim result.excursions.inside + result.excursions.outside + result.excursions.uncertain
     == evidence.run_length
   claim result.follows_from(evidence, criteria)

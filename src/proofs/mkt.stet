@@ -3,12 +3,12 @@ part of mkt
 
 // Whether each end of the band passed the test that `lower_bound` or `upper_bound` puts it to.
 pub spec fn is_confirmed(band: Band, timeline: Timeline, constant: Constant) -> Bool {
-  (any reference: Celsius {
-    Scale { constant, reference }.confirms_lower(timeline, band.low)
-  })
-    and (any reference: Celsius {
-      Scale { constant, reference }.confirms_upper(timeline, band.high)
-    })
+  are_confirmed(band.low, band.high, timeline, constant)
+}
+
+spec fn are_confirmed(low: Celsius, high: Celsius, timeline: Timeline, constant: Constant) -> Bool {
+  (any reference: Celsius { Scale { constant, reference }.confirms_lower(timeline, low) })
+    and (any reference: Celsius { Scale { constant, reference }.confirms_upper(timeline, high) })
 }
 
 spec fn Scale.most_total(self, spans: [Span]) -> Int {
@@ -54,20 +54,74 @@ pub proof fn bounds_hold_every_history(
   claim mkt_is_in(history, weight, band)
 
   extremes_enclose_history(timeline.spans, timeline.spans.size, constant, history, weight)
+  bounds_enclose_totals(band.low, band.high, timeline, constant, weight)
+}
+
+// The two searches are separate, but can't cross, since each answer is on its own side of an MKT.
+proof fn bounds_are_in_order(low: Celsius, high: Celsius, timeline: Timeline, constant: Constant) {
+  require are_confirmed(low, high, timeline, constant)
+
+  claim low <= high
+
+  some_weight_is_exponential(constant)
+  weights_keep_bounds_in_order(
+    low,
+    high,
+    timeline,
+    constant,
+    temperature => sample_weight(constant, temperature),
+  )
+}
+
+proof fn weights_keep_bounds_in_order(
+  low: Celsius,
+  high: Celsius,
+  timeline: Timeline,
+  constant: Constant,
+  weight: fn(Celsius) -> Int,
+) {
+  require are_confirmed(low, high, timeline, constant)
+  require is_exponential(weight, constant)
+
+  claim low <= high
+
+  bounds_enclose_totals(low, high, timeline, constant, weight)
+  prove every span in timeline.spans {
+    (span.to - span.from) * weight(span.band.low) <= (span.to - span.from) * weight(span.band.high)
+  } by {
+    mul_monotonic(weight(span.band.low), weight(span.band.high), span.to - span.from)
+  }
+
+  prove bottom_total(timeline.spans, weight) <= top_total(timeline.spans, weight)
+  scaling_keeps_order(weight(low), weight(high), timeline.length)
+}
+
+proof fn bounds_enclose_totals(
+  low: Celsius,
+  high: Celsius,
+  timeline: Timeline,
+  constant: Constant,
+  weight: fn(Celsius) -> Int,
+) {
+  require are_confirmed(low, high, timeline, constant), is_exponential(weight, constant)
+
+  claim timeline.length * weight(low) <= bottom_total(timeline.spans, weight)
+  claim top_total(timeline.spans, weight) <= timeline.length * weight(high)
+
   prove every reference: Celsius {
-    if Scale { constant, reference }.confirms_upper(timeline, band.high) {
-      top_total(timeline.spans, weight) <= timeline.length * weight(band.high)
+    if Scale { constant, reference }.confirms_upper(timeline, high) {
+      top_total(timeline.spans, weight) <= timeline.length * weight(high)
     }
   } by {
-    upper_bound_holds(Scale { constant, reference }, timeline, band.high, weight)
+    upper_bound_holds(Scale { constant, reference }, timeline, high, weight)
   }
 
   prove every reference: Celsius {
-    if Scale { constant, reference }.confirms_lower(timeline, band.low) {
-      timeline.length * weight(band.low) <= bottom_total(timeline.spans, weight)
+    if Scale { constant, reference }.confirms_lower(timeline, low) {
+      timeline.length * weight(low) <= bottom_total(timeline.spans, weight)
     }
   } by {
-    lower_bound_holds(Scale { constant, reference }, timeline, band.low, weight)
+    lower_bound_holds(Scale { constant, reference }, timeline, low, weight)
   }
 }
 
