@@ -1,7 +1,10 @@
 // Gathers each probe's readings from CSV logs, which have a column of times and one for each probe.
+part proofs/logs
+
 import csv
 import json
 import time
+import ./log_format
 import ./plan { Instant, Plan, time_column }
 import ./temperature { Degrees, Stated }
 import ./timeline { Reading }
@@ -13,16 +16,67 @@ pub type Logs { by_probe: Map<Text, List<Reading>> }
 
 pub fn Logs.new() -> Logs { Logs { by_probe: Map() } }
 
+pub spec fn Logs.has(self, name: Str, reading: Reading) -> Bool {
+  @by_probe.get(name) is some(logged) and logged.has(reading)
+}
+
 pub fn Logs.add(edit self, plan: Plan, text: Str) fails Invalid {
+  // Each filled cell becomes a reading of its column's probe at its row's time, and no other
+  // reading is added or lost.
+  claim if succeeds { log_format.is_understood(text, plan) }
+  claim if succeeds {
+    every name: Text {
+      every reading: Reading {
+        @has(name, reading)
+          == ((old self).has(name, reading) or log_format.gives(text, plan, name, reading))
+      }
+    }
+  }
+
   @add_rows(plan, text) catch csv.ParseError(e) { fail Invalid { message: "{e}" } }
 }
 
 fn Logs.add_rows(edit self, plan: Plan, text: Str) {
+  spec table = log_format.rows_of(text)
+
   var rows = csv.named_reader(text, ',')
+  proof csv.table_splits_at_first_record(rows.names, csv.without_bom(text, true), ',')
   rows.rename_columns(name => name.trim())
   time_index = rows.names.find_where(name => name == time_column)
     else fail Invalid { message: "the first line must name a column {json.quote(time_column)}" }
-  for name in rows.names {
+  prove table.size > 0 and table[1..] == csv.table_of(rows.remaining(), ',')
+  prove are_names_of(rows.names, table[0])
+  prove is_only_time_column(rows.names, time_index)
+  @add_columns(plan, rows.names)
+
+  spec var done = 1
+  while rows.next() {
+    invariant 1 <= done <= table.size, table[done..] == csv.table_of(rows.remaining(), ',')
+    invariant are_names_of(rows.names, table[0]), is_only_time_column(rows.names, time_index)
+    invariant @has_columns(plan, rows.names)
+    invariant rows.separator_byte() == ',', not rows.is_exact()
+    invariant every index in 1..done { log_format.is_row_understood(table[0], table[index], plan) }
+    invariant every name: Text {
+      every reading: Reading {
+        @has(name, reading)
+          == ((old self).has(name, reading) or any index in 1..done {
+            log_format.row_gives(table[0], table[index], plan, name, reading)
+          })
+      }
+    }
+
+    @add_row(plan, rows, time_index, proof_only(table[0]), proof_only(table[done]))
+    spec done += 1
+  }
+}
+
+fn Logs.add_columns(edit self, plan: Plan, names: [Text]) {
+  claim if succeeds { @has_columns(plan, names) }
+  claim every name: Text {
+    every reading: Reading { @has(name, reading) == (old self).has(name, reading) }
+  }
+
+  for name in names {
     if name == time_column { continue }
 
     // Skipping such a column could leave a failing probe out of a run that passes.
@@ -32,25 +86,73 @@ fn Logs.add_rows(edit self, plan: Plan, text: Str) {
 
     _ = @by_probe.get_or_insert(name, [])
   }
+}
 
-  while rows.next() {
-    if rows.row.all(cell => cell.is_blank()) { continue }  // Spreadsheets leave these at the end.
-
-    instant = parse_instant(rows.row[time_index].trim()) else fail bad_cell(
-      rows,
-      time_index,
-      "a time to the second with its offset, such as 2027-01-04T08:00:00Z",
-    )
-    for index, cell in rows.row {
-      if index == time_index or cell.is_blank() { continue }
-
-      shown = parse_celsius(cell.trim()) else fail bad_cell(
-        rows,
-        index,
-        "empty, or a temperature from -200 to 1000 with at most 6 decimal places",
-      )
-      @by_probe[rows.names[index]].push(Reading { at: plan.elapsed(instant), shown })
+// `header` and `row` are the cells as they are in the log's text.
+fn Logs.add_row(
+  edit self,
+  plan: Plan,
+  rows: csv.Reader,
+  time_index: Size,
+  header: ProofOnly<List<List<u8>>>,
+  row: ProofOnly<List<List<u8>>>,
+) {
+  proved require are_names_of(rows.names, header), is_only_time_column(rows.names, time_index)
+  proved require @has_columns(plan, rows.names)
+  proved require rows.row.size == rows.names.size,
+    row.size == rows.row.size,
+    every column, cell in rows.row { cell.bytes == row[column] }
+  claim @has_columns(plan, rows.names)
+  claim if succeeds { log_format.is_row_understood(header, row, plan) }
+  claim if succeeds {
+    every name: Text {
+      every reading: Reading {
+        @has(name, reading)
+          == ((old self).has(name, reading)
+            or log_format.row_gives(header, row, plan, name, reading))
+      }
     }
+  }
+
+  if rows.row.all(cell => cell.is_blank()) { return }  // Spreadsheets leave these at the end.
+
+  instant = parse_instant(rows.row[time_index].trim()) else fail bad_cell(
+    rows,
+    time_index,
+    "a time to the second with its offset, such as 2027-01-04T08:00:00Z",
+  )
+  prove every second: Int {
+    log_format.row_is_at(header, row, second) == (second == instant.to_parts().0)
+  }
+
+  for index, cell in rows.row {
+    invariant @has_columns(plan, rows.names)
+    invariant every column in 0..index {
+      column == time_index
+        or log_format.is_empty_cell(row[column])
+        or log_format.is_reading(header, row, column, plan)
+    }
+
+    invariant every name: Text {
+      every reading: Reading {
+        @has(name, reading)
+          == ((old self).has(name, reading)
+            or (reading.at == plan.elapsed(instant) and any column in 0..index {
+              log_format.cell_shows(header, row, column, name, reading)
+            }))
+      }
+    }
+
+    if index == time_index or cell.is_blank() { continue }
+
+    shown = parse_celsius(cell.trim()) else fail bad_cell(
+      rows,
+      index,
+      "empty, or a temperature from -200 to 1000 with at most 6 decimal places",
+    )
+    added = Reading { at: plan.elapsed(instant), shown }
+    prove log_format.cell_shows(header, row, index, rows.names[index], added)
+    @by_probe[rows.names[index]].push(added)
   }
 }
 

@@ -1,0 +1,91 @@
+// What a log's text says, for the claims in logs.stet. None of this is built, and it shares no code
+// with the reader there. CSV, timestamps and decimal numbers mean what Stet's libraries define.
+import csv
+import time
+import ./plan { Plan, time_column }
+import ./temperature { Degrees }
+import ./timeline { Reading }
+
+// The log's rows of cells, starting with its header.
+pub spec fn rows_of(text: [u8]) -> [List<List<u8>>] {
+  csv.table_of(csv.without_bom(text, true), ',')
+}
+
+pub spec fn is_empty_cell(cell: [u8]) -> Bool {
+  every character in utf8_chars(cell) { is_blank_char(character) }
+}
+
+pub spec fn degrees_in(cell: [u8]) -> Degrees? {
+  // The library only reads what a Text can hold.
+  if is_utf8(cell) and cell.size <= 1 << 48 { Degrees.read(cell.trim()) } else { none }
+}
+
+// A cell's time in seconds since 1970, if it's a whole second.
+pub spec fn second_in(cell: [u8]) -> Int? {
+  (seconds, nanoseconds, _) = time.parsed_timestamp(cell.trim()) else return none
+  if nanoseconds == 0 and time.is_valid_timestamp(cell.trim()) { seconds } else { none }
+}
+
+pub spec fn is_named(header: [List<u8>], column: Int, name: [u8]) -> Bool {
+  0 <= column < header.size and header[column].trim() == name
+}
+
+// Whether this cell is filled, is in the probe's column, and has the reading's temperature.
+pub spec fn cell_shows(
+  header: [List<u8>],
+  row: [List<u8>],
+  column: Int,
+  name: [u8],
+  reading: Reading,
+) -> Bool {
+  is_named(header, column, name)
+    and name != time_column
+    and column < row.size
+    and not is_empty_cell(row[column])
+    and degrees_in(row[column]) is some(degrees)
+    and degrees == reading.shown
+}
+
+pub spec fn row_is_at(header: [List<u8>], row: [List<u8>], second: Int) -> Bool {
+  any column, cell in row {
+    is_named(header, column, time_column) and second_in(cell) == second
+  }
+}
+
+pub spec fn row_gives(
+  header: [List<u8>],
+  row: [List<u8>],
+  plan: Plan,
+  name: [u8],
+  reading: Reading,
+) -> Bool {
+  row_is_at(header, row, plan.start.to_parts().0 + reading.at)
+    and any column in 0..row.size { cell_shows(header, row, column, name, reading) }
+}
+
+// Whether the log has this reading for the probe with this name.
+pub spec fn gives(text: [u8], plan: Plan, name: [u8], reading: Reading) -> Bool {
+  rows = rows_of(text)
+  any index in 1..rows.size { row_gives(rows[0], rows[index], plan, name, reading) }
+}
+
+// Whether each filled cell of the row, apart from its time, is a reading of a probe in the plan.
+pub spec fn is_row_understood(header: [List<u8>], row: [List<u8>], plan: Plan) -> Bool {
+  every column, cell in row {
+    is_empty_cell(cell)
+      or is_named(header, column, time_column)
+      or is_reading(header, row, column, plan)
+  }
+}
+
+pub spec fn is_reading(header: [List<u8>], row: [List<u8>], column: Int, plan: Plan) -> Bool {
+  any reading: Reading {
+    row_is_at(header, row, plan.start.to_parts().0 + reading.at)
+      and any probe in plan.probes { cell_shows(header, row, column, probe.name, reading) }
+  }
+}
+
+pub spec fn is_understood(text: [u8], plan: Plan) -> Bool {
+  rows = rows_of(text)
+  every index in 1..rows.size { is_row_understood(rows[0], rows[index], plan) }
+}
