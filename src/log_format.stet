@@ -69,13 +69,24 @@ pub spec fn gives(text: [u8], plan: Plan, name: [u8], reading: Reading) -> Bool 
   any index in 1..rows.size { row_gives(rows[0], rows[index], plan, name, reading) }
 }
 
-// Whether each filled cell of the row, apart from its time, is a reading of a probe in the plan.
+// Whether the row is blank, or has a time and nothing else but readings of the plan's probes.
 pub spec fn is_row_understood(header: [List<u8>], row: [List<u8>], plan: Plan) -> Bool {
-  every column, cell in row {
-    is_empty_cell(cell)
-      or is_named(header, column, time_column)
-      or is_reading(header, row, column, plan)
-  }
+  (every cell in row { is_empty_cell(cell) })
+    or every column in 0..row.size { is_cell_understood(header, row, column, plan) }
+}
+
+pub spec fn is_cell_understood(
+  header: [List<u8>],
+  row: [List<u8>],
+  column: Int,
+  plan: Plan,
+) -> Bool {
+  0 <= column < row.size
+    and if is_named(header, column, time_column) {
+      second_in(row[column]) is not none
+    } else {
+      is_empty_cell(row[column]) or is_reading(header, row, column, plan)
+    }
 }
 
 pub spec fn is_reading(header: [List<u8>], row: [List<u8>], column: Int, plan: Plan) -> Bool {
@@ -85,7 +96,19 @@ pub spec fn is_reading(header: [List<u8>], row: [List<u8>], column: Int, plan: P
   }
 }
 
+// Whether one column is the time, and each of the others is a different probe of the plan.
+pub spec fn is_header_understood(header: [List<u8>], plan: Plan) -> Bool {
+  (any column in 0..header.size { is_named(header, column, time_column) })
+    and every column, name in header {
+      (name.trim() == time_column or any probe in plan.probes { name.trim() == probe.name })
+        and every earlier in 0..column { not is_named(header, earlier, name.trim()) }
+    }
+}
+
 pub spec fn is_understood(text: [u8], plan: Plan) -> Bool {
   rows = rows_of(text)
-  every index in 1..rows.size { is_row_understood(rows[0], rows[index], plan) }
+  csv.is_table_with_header(csv.without_bom(text, true), ',')
+    and rows.size > 0
+    and is_header_understood(rows[0], plan)
+    and every index in 1..rows.size { is_row_understood(rows[0], rows[index], plan) }
 }

@@ -21,9 +21,10 @@ pub spec fn Logs.has(self, name: Str, reading: Reading) -> Bool {
 }
 
 pub fn Logs.add(edit self, plan: Plan, text: Str) fails Invalid {
+  claim succeeds == log_format.is_understood(text, plan)
+
   // Each filled cell becomes a reading of its column's probe at its row's time, and no other
   // reading is added or lost.
-  claim if succeeds { log_format.is_understood(text, plan) }
   claim if succeeds {
     every name: Text {
       every reading: Reading {
@@ -37,10 +38,14 @@ pub fn Logs.add(edit self, plan: Plan, text: Str) fails Invalid {
 }
 
 fn Logs.add_rows(edit self, plan: Plan, text: Str) {
-  spec table = log_format.rows_of(text)
+  claim succeeds == log_format.is_understood(text, plan)
 
+  spec table = log_format.rows_of(text)
+  spec body = csv.without_bom(text, true)
   var rows = csv.named_reader(text, ',')
-  proof csv.table_splits_at_first_record(rows.names, csv.without_bom(text, true), ',')
+  spec no_limit = rows.max_cells
+  proof csv.table_splits_at_first_record(rows.names, body, ',')
+  prove csv.is_table(body, ',', no_limit) == csv.is_table(rows.remaining(), ',', no_limit)
   rows.rename_columns(name => name.trim())
   time_index = rows.names.find_where(name => name == time_column)
     else fail Invalid { message: "the first line must name a column {json.quote(time_column)}" }
@@ -49,12 +54,15 @@ fn Logs.add_rows(edit self, plan: Plan, text: Str) {
   prove is_only_time_column(rows.names, time_index)
   @add_columns(plan, rows.names)
 
+  prove log_format.is_header_understood(table[0], plan)
   spec var done = 1
   while rows.next() {
     invariant 1 <= done <= table.size, table[done..] == csv.table_of(rows.remaining(), ',')
     invariant are_names_of(rows.names, table[0]), is_only_time_column(rows.names, time_index)
     invariant @has_columns(plan, rows.names)
-    invariant rows.separator_byte() == ',', not rows.is_exact()
+    invariant rows.separator_byte() == ',', rows.has_usable_header(), rows.max_cells == no_limit
+    invariant csv.is_table(body, ',', no_limit) == csv.is_table(rows.remaining(), ',', no_limit)
+    invariant every index in 0..done { table[index].size == table[0].size }
     invariant every index in 1..done { log_format.is_row_understood(table[0], table[index], plan) }
     invariant every name: Text {
       every reading: Reading {
@@ -71,6 +79,10 @@ fn Logs.add_rows(edit self, plan: Plan, text: Str) {
 }
 
 fn Logs.add_columns(edit self, plan: Plan, names: [Text]) {
+  claim succeeds == every name in names {
+    name == time_column or plan.probes.any(probe => probe.name == name)
+  }
+
   claim if succeeds { @has_columns(plan, names) }
   claim every name: Text {
     every reading: Reading { @has(name, reading) == (old self).has(name, reading) }
@@ -103,7 +115,7 @@ fn Logs.add_row(
     row.size == rows.row.size,
     every column, cell in rows.row { cell.bytes == row[column] }
   claim @has_columns(plan, rows.names)
-  claim if succeeds { log_format.is_row_understood(header, row, plan) }
+  claim succeeds == log_format.is_row_understood(header, row, plan)
   claim if succeeds {
     every name: Text {
       every reading: Reading {
@@ -127,12 +139,7 @@ fn Logs.add_row(
 
   for index, cell in rows.row {
     invariant @has_columns(plan, rows.names)
-    invariant every column in 0..index {
-      column == time_index
-        or log_format.is_empty_cell(row[column])
-        or log_format.is_reading(header, row, column, plan)
-    }
-
+    invariant every column in 0..index { log_format.is_cell_understood(header, row, column, plan) }
     invariant every name: Text {
       every reading: Reading {
         @has(name, reading)
@@ -172,6 +179,11 @@ fn bad_cell(rows: csv.Reader, index: Size, expected: Str) -> Invalid {
 // Returns a probe's readings in order of time. Downloads often overlap, so a reading that's
 // repeated exactly counts once.
 pub fn Logs.readings(self, plan: Plan, name: Str) -> List<Reading> fails Invalid {
+  claim succeeds
+    == (@by_probe.get(name) is some(logged) and every first in logged {
+      every second in logged { first.at != second.at or first.shown == second.shown }
+    })
+
   claim if succeeds {
     every i in 1..result.size { result[i - 1].at < result[i].at }
   }
@@ -185,7 +197,17 @@ pub fn Logs.readings(self, plan: Plan, name: Str) -> List<Reading> fails Invalid
   logged = @by_probe.get(name)
     else fail Invalid { message: "no log has a column for the probe {json.quote(name)}" }
   var ordered = List<Reading>()
-  for reading in logged.sorted_by(each => each.at) {
+  sorted = logged.sorted_by(each => each.at)
+  for index, reading in sorted {
+    // What's kept is just the readings so far, with each time once.
+    invariant every later in 0..ordered.size {
+      every earlier in 0..later { ordered[earlier].at < ordered[later].at }
+    }
+
+    invariant every kept in ordered { sorted[..index].has(kept) }
+    invariant every seen in sorted[..index] { ordered.has(seen) }
+    invariant index == 0 or (ordered.size > 0 and ordered[ordered.size - 1] == sorted[index - 1])
+
     if ordered.last() is some(last) and last.at == reading.at {
       if last.shown != reading.shown { fail conflict(plan, name, last, reading) }
     } else {
