@@ -2,11 +2,12 @@
 import cli
 import io
 import system
+import ./log_format
 import ./logs { Logs }
 import ./plan { Plan }
 import ./report
 import ./run
-import ./timeline { Evidence }
+import ./timeline { Evidence, Reading }
 import ./verdict { Verdict }
 
 // Bounds a refrigerator's mean kinetic temperature and its time too warm or cold, and says whether
@@ -36,10 +37,47 @@ fn read_plan(file: cli.File) -> Plan {
   plan.parse(source) catch e { fail Failure { message: "{file.text()}: {e}" } }
 }
 
-// Returns the evidence for each of the plan's probes, in order.
+// Whether some log that has been read has this reading for the probe with this name.
+spec fn is_logged(run_plan: Plan, name: Str, reading: Reading) -> Bool {
+  any io.read_text(_, _) returned text { log_format.gives(text, run_plan, name, reading) }
+}
+
+spec fn is_read_and_understood(run_plan: Plan, file: cli.File) -> Bool {
+  any io.read_text(path, _) returned text {
+    path == file.path() and log_format.is_understood(text, run_plan)
+  }
+}
+
+// Whether each of the plan's probes, in order, has its own settings and just its own readings.
+spec fn is_evidence_for(run_plan: Plan, probes: [Evidence]) -> Bool {
+  probes.size == run_plan.probes.size and every index, evidence in probes {
+    planned = run_plan.probes[index]
+    run_plan.is_setup_of(planned, evidence) and every reading: Reading {
+      evidence.readings.has(reading) == is_logged(run_plan, planned.name, reading)
+    }
+  }
+}
+
 fn read_evidence(run_plan: Plan, files: [cli.File]) -> List<Evidence> {
+  claim before io.read_text(path, _) {
+    any file in files { path == file.path() }
+  }
+
+  claim if succeeds {
+    every file in files { is_read_and_understood(run_plan, file) }
+  }
+
+  claim if succeeds { is_evidence_for(run_plan, result) }
+
   var gathered = Logs.new()
-  for file in files {
+  for index, file in files {
+    invariant every done in files[..index] { is_read_and_understood(run_plan, done) }
+    invariant every name: Text {
+      every reading: Reading {
+        gathered.has(name, reading) == is_logged(run_plan, name, reading)
+      }
+    }
+
     text = io.read_text(file.path()) catch e { fail Failure { message: e.unquoted() } }
     gathered.add(run_plan, text) catch e { fail Failure { message: "{file.text()}: {e.message}" } }
   }

@@ -75,8 +75,22 @@ pub fn Plan.criteria(self) -> Criteria {
   }
 }
 
-// `readings` must be in order of time, with no two at the same second.
+// Whether the evidence has this run's length and limits, and this probe's own errors and interval.
+pub spec fn Plan.is_setup_of(self, planned: PlannedProbe, evidence: Evidence) -> Bool {
+  evidence.run_length == @end.to_parts().0 - @start.to_parts().0
+    and evidence.probe.accuracy == planned.accuracy_celsius
+    and evidence.probe.resolution == planned.resolution_celsius
+    and evidence.probe.rounding == planned.rounding
+    and evidence.interval == planned.interval_seconds
+    and @missing.celsius.are(evidence.missing_limits)
+}
+
+spec fn Limits.are(self, band: Band) -> Bool { band.low == @low and band.high == @high }
+
 pub fn Plan.evidence(self, planned: PlannedProbe, take readings: List<Reading>) -> Evidence {
+  proved require every i in 1..readings.size { readings[i - 1].at < readings[i].at }
+  claim @is_setup_of(planned, result) and result.readings == readings
+
   Evidence {
     run_length: @run_length(),
     probe: Probe {
