@@ -90,6 +90,22 @@ fn read_evidence(run_plan: Plan, files: [cli.File]) -> List<Evidence> {
 }
 
 fn judge_files(options: Options) -> Verdict {
+  claim before read_plan(file) { file == options.plan }
+  claim before read_evidence(_, files) { files == options.logs }
+
+  // The verdict, and the one report that's printed, come from judging each probe's own evidence.
+  claim if succeeds {
+    any read_plan(_) returned run_plan {
+      any run.judge(probes, criteria) returned outcome {
+        is_evidence_for(run_plan, probes)
+          and (every file in options.logs { is_read_and_understood(run_plan, file) })
+          and criteria == run_plan.criteria()
+          and result == outcome.verdict
+          and io.printed() == report.write(run_plan, outcome)
+      }
+    }
+  }
+
   run_plan = read_plan(options.plan)
   outcome = run.judge(read_evidence(run_plan, options.logs), run_plan.criteria())
   io.write_stdout(report.write(run_plan, outcome)) catch e {
@@ -100,6 +116,15 @@ fn judge_files(options: Options) -> Verdict {
 }
 
 fn main() -> u8 {
+  // Apart from `--help` and a wrong command line, the exit code is the verdict, or 2 for none.
+  claim cli.read failed _ or judge_files called
+  claim if judge_files failed _ { result == 2 }
+  claim every judge_files(_) returned verdict {
+    (result == 0) == (verdict == :passed)
+      and (result == 1) == (verdict == :failed)
+      and (result == 3) == (verdict == :retest)
+  }
+
   options = cli.read<Options>("fridge-bounds") catch e { return cli.report(e) }
   exit_code(judge_files(options)) catch failure {
     io.report(no_verdict_code, "fridge-bounds: {system.unquoted_line(failure.message)}")

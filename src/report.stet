@@ -22,16 +22,39 @@ table explain(doubt: Doubt) -> Str {
 }
 
 pub fn write(plan: Plan, outcome: Outcome) -> Text {
-  var text = "Run from {plan.start} to {plan.end}, {plan.run_length()} s\n\n"
-  for index, found in outcome.assessments {
-    text.add(probe_section(plan.probes[index].name, found, plan.criteria()))
-    text.add("\n")
+  proved require outcome.assessments.size == plan.probes.size
+
+  // There's one section for each probe, in order, with its own name and its own assessment.
+  claim any parts: List<Text> {
+    are_sections(parts, plan, outcome)
+      and result == heading(plan) + parts.join("\n") + "\nRun: {word(outcome.verdict)}\n"
   }
 
-  text + "Run: {word(outcome.verdict)}\n"
+  var sections = List<Text>()
+  for index, found in outcome.assessments {
+    sections.push(probe_section(plan.probes[index].name, found, plan.criteria()))
+  }
+
+  heading(plan) + sections.join("\n") + "\nRun: {word(outcome.verdict)}\n"
+}
+
+spec fn are_sections(sections: [Text], plan: Plan, outcome: Outcome) -> Bool {
+  sections.size == plan.probes.size
+    and sections.size == outcome.assessments.size
+    and every index, section in sections {
+      section == probe_section(plan.probes[index].name, outcome.assessments[index], plan.criteria())
+    }
+}
+
+fn heading(plan: Plan) -> Text {
+  "Run from {plan.start} to {plan.end}, {plan.run_length()} s\n\n"
 }
 
 fn probe_section(name: Str, found: Assessment, criteria: Criteria) -> Text {
+  claim result.starts_with(
+    "Probe {printf.replace_control_chars(name)}: {word(found.verdict(criteria))}\n"
+  )
+
   counts = found.excursions
   checks: List<List<Text>> = [
     [
