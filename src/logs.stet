@@ -170,6 +170,8 @@ fn parse_instant(text: Str) -> Instant? {
 fn parse_celsius(text: Str) -> Stated? { Stated.of(try Degrees.read(text)) }
 
 fn bad_cell(rows: csv.Reader, index: Size, expected: Str) -> Invalid {
+  require index < rows.names.size, index < rows.row.size
+
   column = json.quote(rows.names[index])
   Invalid {
     message: "line {rows.line}, column {column}: {json.quote(rows.row[index])} must be {expected}",

@@ -1,4 +1,8 @@
 // fridge-bounds PLAN LOG...
+must not panic
+must terminate
+must be proved
+
 import cli
 import io
 import system

@@ -80,6 +80,30 @@ test "the report gives the limits on missing time, and each one that's broken" w
   })
 }
 
+test "the largest numbers that a plan and a log may have get a verdict" with scenarios {
+  constant = each(1, 1_000_000)
+  with_example(() => {
+    widest = `{ "low": -200, "high": 1000 }`
+    write_file(
+      "plan",
+      """
+        \{
+          "start": "0000-01-01T00:00:00Z", "end": "9999-12-31T23:59:59Z",
+          "mkt_constant_kelvin": {constant}, "mkt_celsius": {widest}, "storage_celsius": {widest},
+          "max_warm_seconds": 400000000000, "max_cold_seconds": 400000000000,
+          "missing": \{ "celsius": {widest} },
+          "probes": [\{ "name": "top", "accuracy_celsius": 25, "resolution_celsius": 25,
+            "rounding": "toward_zero", "interval_seconds": 400000000000 }]
+        }
+        """,
+    )
+    write_file("log", "time,top\n0000-01-01T00:00:01Z,1000\n9999-12-31T23:59:58Z,-200\n")
+    result = run_command("plan log")
+    expect result.exit_code == 3 and result.stderr == ""
+    expect result.stdout.contains(": 1 inside, 0 outside, 315569519998 uncertain\n")
+  })
+}
+
 test "input that can't be used gets no verdict" with scenarios {
   with_example(() => {
     write_file("other", "time,top\n2027-01-04T08:00:00Z,4.7\n")

@@ -190,7 +190,6 @@ fn tighten(known: Celsius, toward: Celsius, is_bound: pure fn(Celsius) -> Bool) 
 
   var bound = known, beyond = toward
   while (bound - beyond).units.abs() > 1 {
-    decreases (bound.units - beyond.units).abs()
     invariant known <= bound <= beyond <= toward or toward <= beyond <= bound <= known
 
     middle: Celsius = (bound + beyond).div(2, :floor)
