@@ -28,8 +28,9 @@ DOUBTS = [
 ]
 
 
-def timestamp(second):
-    return (START + timedelta(seconds=second)).isoformat()
+def timestamp(second, offset_hours=0):
+    zone = timezone(timedelta(hours=offset_hours))
+    return (START + timedelta(seconds=second)).astimezone(zone).isoformat()
 
 
 def exact(number):
@@ -155,9 +156,30 @@ def random_plan(rng, length, center):
                 "rounding": rng.choice(["nearest", "down", "up", "toward_zero"]),
                 "interval_seconds": rng.randint(1, 30),
             }
-            for name in "abc"[: rng.randint(1, 3)]
+            for name in rng.sample("abc", rng.randint(1, 3))
         ],
     }
+
+
+def write_logs(rng, logs):
+    """Deals the readings out to files that overlap, with their rows and columns in any order."""
+    tables = [{"time": {}} for _ in range(rng.randint(1, 3))]
+    for name, readings in logs.items():
+        own = rng.sample(tables, rng.randint(1, len(tables)))
+        for table in own:
+            table[name] = {}
+        for at, shown in readings.items():
+            for table in rng.sample(own, rng.randint(1, len(own))):
+                table["time"][at] = timestamp(at, offset_hours=rng.choice([0, 0, 5.5, -8]))
+                table[name][at] = str(shown)
+
+    for number, table in enumerate(tables):
+        columns = rng.sample(list(table), len(table))
+        with open(f"{number}.csv", "w") as file:
+            print(",".join(columns), file=file)
+            for at in table["time"]:
+                print(",".join(table[name].get(at, "") for name in columns), file=file)
+    return [f"{number}.csv" for number in range(len(tables))]
 
 
 def check_run(seed):
@@ -173,14 +195,13 @@ def check_run(seed):
         spread = rng.randint(0, 8)
         readings = {at: center + Decimal(rng.randint(-spread, spread)) / 2 for at in times}
         logs[probe["name"]] = readings
-        with open(probe["name"], "w") as file:
-            file.write(f"time,{probe['name']}\n")
-            file.writelines(f"{timestamp(at)},{shown}\n" for at, shown in readings.items())
 
-    command = [os.environ["PROGRAM"], "plan.json", *logs]
+    command = [os.environ["PROGRAM"], "plan.json", *write_logs(rng, logs)]
     result = subprocess.run(command, capture_output=True, encoding="utf-8")
     try:
-        _, *sections, ending = result.stdout.split("\n\n")
+        heading, *sections, ending = result.stdout.split("\n\n")
+        times = f"{plan['start']} to {plan['end']}".replace("+00:00", "Z")
+        assert heading == f"Run from {times}, {length} s"
         verdicts, doubts = zip(*(
             check_probe(section, plan, length, probe, logs[probe["name"]])
             for section, probe in zip(sections, plan["probes"], strict=True)
