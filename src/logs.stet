@@ -208,7 +208,6 @@ pub fn Logs.readings(self, plan: Plan, name: Str) -> List<Reading> fails Invalid
 
     invariant every kept in ordered { sorted[..index].has(kept) }
     invariant every seen in sorted[..index] { ordered.has(seen) }
-    invariant index == 0 or (ordered.size > 0 and ordered[ordered.size - 1] == sorted[index - 1])
 
     if ordered.last() is some(last) and last.at == reading.at {
       if last.shown != reading.shown { fail conflict(plan, name, last, reading) }

@@ -74,8 +74,7 @@ fn read_evidence(run_plan: Plan, files: [cli.File]) -> List<Evidence> {
   claim if succeeds { is_evidence_for(run_plan, result) }
 
   var gathered = Logs.new()
-  for index, file in files {
-    invariant every done in files[..index] { is_read_and_understood(run_plan, done) }
+  for file in files {
     invariant every name: Text {
       every reading: Reading {
         gathered.has(name, reading) == is_logged(run_plan, name, reading)

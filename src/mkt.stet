@@ -106,6 +106,7 @@ fn Scale.add_least_weights(self, timeline: Timeline) -> i128 {
 
   var total: i128 = 0
   for index, span in timeline.spans {
+    // No second weighs more than `one`, so the total so far fits.
     invariant total == @least_total(timeline.spans[..index])
     invariant 0 <= total <= end_of(timeline.spans, index) * one
 
@@ -124,6 +125,7 @@ fn Scale.add_most_weights(self, timeline: Timeline) -> i128 {
 
   var total: i128 = 0
   for index, span in timeline.spans {
+    // No second weighs more than `one`, so the total so far fits.
     invariant total == @most_total(timeline.spans[..index])
     invariant 0 <= total <= end_of(timeline.spans, index) * one
 
@@ -149,7 +151,6 @@ fn upper_bound(timeline: Timeline, constant: Constant) -> Celsius {
     total <= i128(timeline.length) * scale.least_weight(candidate)
   })
 
-  prove scale.confirms_upper(timeline, bound)
   bound
 }
 
@@ -168,7 +169,6 @@ fn lower_bound(timeline: Timeline, constant: Constant) -> Celsius {
     i128(timeline.length) * scale.most_weight(candidate) <= total
   })
 
-  prove scale.confirms_lower(timeline, bound)
   bound
 }
 

@@ -144,9 +144,6 @@ pub proof fn assessments_judge_gaps(found: Assessment, evidence: Evidence, crite
       and (if allowance.max_gap_seconds is some(limit) { not has_gap(evidence, limit + 1) })
       and (missing_seconds(evidence) == 0 or not leaves_missing_limits(evidence))
   }
-
-  gaps.doubts_follow_from_evidence(found.gaps, evidence, allowance)
-  gaps.count_tells_gaps(evidence)
 }
 
 // The conditions of `assessments_hold_for_every_history` can all be met at once, for any evidence

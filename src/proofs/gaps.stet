@@ -34,8 +34,6 @@ proof fn spans_count_missing(timeline: Timeline, evidence: Evidence, count: Int)
     spans_count_missing(timeline, evidence, count - 1)
     span_is_uniform(evidence, span)
     range_list_join(0, span.from, span.to)
-    prove range_list(span.from, span.to).count(second => evidence.is_missing(second))
-      == if span.is_missing { span.to - span.from } else { 0 }
   }
 }
 
@@ -43,10 +41,6 @@ pub proof fn count_tells_gaps(evidence: Evidence) {
   claim (missing_seconds(evidence) > 0) == has_gap(evidence, 1)
   claim (missing_seconds(evidence) == evidence.run_length)
     == is_gap(evidence, 0, evidence.run_length)
-
-  prove every second in 0..evidence.run_length {
-    evidence.is_missing(second) == is_gap(evidence, second, second + 1)
-  }
 }
 
 proof fn longest_span_is_longest_gap(timeline: Timeline, evidence: Evidence, longest: Int) {
@@ -103,20 +97,5 @@ pub proof fn doubts_follow_from_evidence(found: Gaps, evidence: Evidence, allowa
 
   claim every doubt: Doubt {
     found.doubts(allowance).has(doubt) == doubt.applies(evidence, allowance)
-  }
-
-  if allowance.max_gap_seconds is some(limit) {
-    shorter_gap_fits(evidence, limit + 1, found.longest)
-    shorter_gap_fits(evidence, found.longest + 1, limit + 1)
-  }
-}
-
-proof fn shorter_gap_fits(evidence: Evidence, shorter: Int, longer: Int) {
-  claim if 0 <= shorter <= longer and has_gap(evidence, longer) { has_gap(evidence, shorter) }
-
-  prove every from in 0..=evidence.run_length {
-    if 0 <= shorter <= longer and is_gap(evidence, from, from + longer) {
-      is_gap(evidence, from, from + shorter)
-    }
   }
 }

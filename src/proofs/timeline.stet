@@ -44,6 +44,7 @@ spec fn Evidence.face_value_at(self, second: Int) -> Celsius {
 pub proof fn some_history_is_allowed(evidence: Evidence) {
   claim evidence.allows(evidence.face_value())
 
+  // Only one reading stands at a time, so the history agrees with whichever does.
   history = evidence.face_value()
   prove every second in 0..evidence.run_length {
     every index, reading in evidence.readings {
@@ -53,6 +54,7 @@ pub proof fn some_history_is_allowed(evidence: Evidence) {
     one_reading_stands(evidence, second)
   }
 
+  // A perfect probe would log it. This call also shows that the lemma's conditions can be met.
   the_true_history_is_allowed(evidence, history, history)
 }
 

@@ -101,6 +101,7 @@ proof fn neighbors_are_near(constant: Int, kelvins: Int) {
 
   claim is_near(root(constant, kelvins), root(constant, kelvins + 1), constant, divisor(kelvins))
 
+  // The two roots differ in just one factor.
   prove root(constant, kelvins) * divisor(kelvins)
     == root(constant, kelvins + 1) * (divisor(kelvins) - constant)
 }
@@ -125,14 +126,11 @@ proof fn nearness_adds(
 
   // (1 - x1/n1) (1 - x2/n2) is at least 1 - x/n.
   ratios_multiply(n1 - x1, n1, light, middle, n2 - x2, n2, middle, heavy)
-  mul_nonnegative(x1 * x2, n)
   decay.ratios_chain(n - x, n, (n1 - x1) * (n2 - x2), n1 * n2, light * middle, middle * heavy)
-  scaling_keeps_order(heavy * (n - x), light * n, middle)
 
   // (1 + x1/n1) (1 + x2/n2) is at least 1 + x/n.
   ratios_multiply(n1 + x1, n1, middle, light, n2 + x2, n2, heavy, middle)
   decay.ratios_chain(n + x, n, (n1 + x1) * (n2 + x2), n1 * n2, middle * heavy, light * middle)
-  scaling_keeps_order(light * (n + x), heavy * n, middle)
 }
 
 // If a/b <= c/d and e/f <= g/h, the same goes for their products.
@@ -140,9 +138,6 @@ proof fn ratios_multiply(a: Int, b: Int, c: Int, d: Int, e: Int, f: Int, g: Int,
   require a >= 0, d >= 0, e >= 0, h >= 0, a * d <= b * c, e * h <= f * g
 
   claim (a * e) * (d * h) <= (b * f) * (c * g)
-
-  mul_monotonic(a * d, b * c, e * h)
-  mul_monotonic(e * h, f * g, b * c)
 }
 
 proof fn near_is_lighter(light: Int, heavy: Int, x: Int, n: Int) {
