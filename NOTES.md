@@ -13,6 +13,11 @@
    proves that the cabinet went outside the limits that are assumed for it, the probe can't pass.
 4. **What is a pass?** The spec gives no criteria, so the engineers do: a range for the mean kinetic
    temperature, a storage range, and the most seconds allowed above it and below it.
+5. **Should a log have to end with a line break?** It needn't today. So a download that's cut off
+   inside its last cell is read as it stands, and 15.5 may be taken for 15 or 1.
+6. **Can a logger that rounds toward zero add a calibration shift afterward?** The side that a
+   reading was rounded from is taken from its sign. If a shift has moved it across or away from
+   zero, that's the wrong side, so for such a logger add the resolution to the accuracy.
 
 ## Rules that must always hold
 
@@ -32,6 +37,8 @@
 - An empty cell is the same as no row, so it doesn't cut the previous reading's interval short.
 - A reading needn't be a multiple of its probe's resolution, since calibration may have shifted it.
 - Logs are checked in full, so a bad cell or a conflict is refused even if it's outside the run.
+- Only a reading that stands for some of the run can contradict the limits for missing readings.
+- `--help` exits with 0, as a pass does, but prints no verdict.
 - A sure failure outranks a retest, for a probe and for the run.
 - A probe fails only if one criterion fails in every history. If every history fails, but not all by
   the same criterion, it needs a retest.

@@ -70,26 +70,60 @@ with at most six decimal places. Thirty million readings take about 9 seconds an
 
 ## What's proved, and what's tested
 
-A history here has one temperature for each second. Given the plan's values and each probe's
-readings, these are proved for all inputs, whenever the calculation returns:
+A history here has one temperature for each second. These are proved for all inputs.
+
+**The verdicts** (src/verdict.stet, src/run.stet)
 
 - A run passes only if every allowed history at every probe meets the limits on MKT, warm time and
   cold time. A probe fails only if none of its allowed histories does.
 - Every allowed history's MKT, warm time and cold time are within the computed bounds.
-- A reading's bounds include every true temperature that the accuracy and rounding allow.
+- The cabinet's true history is one of those allowed, if the probe is as accurate as the plan says
+  for as long as each reading stands, and the cabinet kept to `missing.celsius` in the gaps. Every
+  log allows at least one history, so no verdict holds just because there is none.
 - Exponentials are rounded outward. The logarithm is taken by searching with them, and the proof of
   the MKT's bounds covers it.
 - Seconds inside, outside and uncertain add up exactly to the run's length.
-- Putting a probe's readings in order loses none and invents none.
 
-The proofs use whole numbers, and take from mathematics that exp(-x) lies between (1 - x/n)^n and
-1 / (1 + x/n)^n. They hold for any rising weight that obeys that (see src/mkt.stet).
+**Missing time** (src/gaps.stet)
 
-These are only tested:
+- The missing seconds and the longest gap are exactly what going through the run second by second
+  would find.
+- Each of the four reasons for a retest is found exactly when the readings bear it out: no readings,
+  too much missing, a gap that's too long, and contradicted limits. A probe with one can't pass, and
+  none of them fails a probe.
 
-- That the bounds are tight, so that a clear pass or failure isn't called a retest. On 1,000 random
-  runs, test/reference.py checks each bound, count and verdict against a 50-digit model. The counts
-  match exactly, and the MKT's bounds are within 0.00001 °C.
-- The extra reasons for a retest: too much missing time, no readings, and contradicted limits.
-- Reading the plan and the logs, matching them to the probes, the report and the exit code.
-- That the program doesn't crash. Overflow is checked as it runs, and would stop it with no verdict.
+**From the logs to the report** (src/logs.stet, src/main.stet, src/report.stet)
+
+- A log's text is accepted exactly when it's in the format above, which src/log_format.stet spells
+  out. There's no verdict unless every log that's named was read and accepted, and none if a probe
+  has two different readings at one time.
+- Each filled cell becomes a reading of its column's probe at its row's time. Each probe is judged
+  with its own settings, on all of its own readings and no others.
+- The report has one section for each probe, in the plan's order. It's made from that probe's own
+  assessment, and begins with its name and verdict. The last line has the run's verdict.
+- Given a valid command line, the exit code is that same verdict, or 2 if there is none.
+
+**It always finishes.** No input makes the command panic, overflow or loop forever. It can still run
+out of memory, or wait for a pipe.
+
+### Where the proofs stop
+
+- They use whole numbers, and hold for any rising weight whose ratios lie between (1 - x/n)^n and
+  1 / (1 + x/n)^n (see src/mkt.stet). It's proved that there is such a weight. That the real
+  exp(-x) is one is taken from mathematics.
+- They start from the plan as it was decoded. Its ranges and other rules are checked at run time, as
+  it's read.
+- They take CSV, timestamps and decimal numbers to mean what Stet's libraries define, and rely on
+  those libraries' claims.
+
+### Only tested
+
+- That the bounds are tight, so that a clear pass or failure isn't called a retest.
+- Decoding the plan's JSON, and copying its pass criteria to the code that judges by them.
+- That a probe with no column in any log is refused, and that valid files do get a verdict.
+- The words and numbers that the report prints, including the reasons for a retest, and the
+  messages for refused input.
+
+On 1,000 random runs with mixed and overlapping logs, test/reference.py checks every line of the
+report and the exit code against a 50-digit model. The counts match exactly, and the MKT's bounds
+are within 0.00001 °C.
