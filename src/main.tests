@@ -43,6 +43,18 @@ test "one failing probe fails the run" with scenarios {
   })
 }
 
+test "a hot reading that's cut short doesn't make a pass" with scenarios {
+  with_example(() => {
+    write_file("more", "time,door\n2027-01-04T09:10:00Z,41.5\n")
+    expect run_command("plan log more").exit_code == 1
+
+    write_file("more", "time,door\n2027-01-04T09:10:00Z,4")
+    expect run_command("plan log more") == refusal(
+      "more: the last line has no line break, so it may be cut short. If it's whole, add one."
+    )
+  })
+}
+
 test "a log from another day proves nothing" with scenarios {
   with_example(() => {
     write_file("log", example_log.replace("01-04", "01-05"))
