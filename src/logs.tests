@@ -29,6 +29,32 @@ test "a spreadsheet's marks, spaces and empty rows are accepted" {
   expect top_readings([log]) == [(0, 4.5)]
 }
 
+test "a log that's cut anywhere is refused, or has only true readings" (
+  first: Stated,
+  last: Stated,
+) {
+  (quote, ending) = (each("", `"`), each("\n", "\r\n"))
+  is_time_last = each(false, true)
+  rows: List<List<Text>> = [
+    ["time", "top"],
+    ["2027-01-04T13:30:00+05:30", first.text()],
+    ["2027-01-04T04:31:00-0330", last.text()],
+  ]
+
+  var log = ""
+  for row in rows {
+    cells = if is_time_last { row.reversed() } else { row }
+    log.add(cells.map(cell => "{quote}{cell}{quote}").join(",") + ending)
+  }
+
+  whole: List<(Int, Degrees)> = [(0, first), (60, last)]
+  expect top_readings([log]) == whole
+  for size in 0..log.size {
+    kept = top_readings([log.first_bytes(size)]) catch Invalid(_) { continue }
+    expect kept == whole.first_items(kept.size)
+  }
+}
+
 test "two different readings at one time are refused" {
   expect refusal(["time,top\n2027-01-04T08:01:00Z,5", "time,top\n2027-01-04T09:01:00+01:00,9.5"])
     == `the probe "top" reads both 5 and 9.5 at 2027-01-04T08:01:00Z`
