@@ -13,8 +13,8 @@
    proves that the cabinet went outside the limits that are assumed for it, the probe can't pass.
 4. **What is a pass?** The spec gives no criteria, so the engineers do: a range for the mean kinetic
    temperature, a storage range, and the most seconds allowed above it and below it.
-5. **Should a log have to end with a line break?** It needn't today. So a download that's cut off
-   inside its last cell is read as it stands, and 15.5 may be taken for 15 or 1.
+5. **Do any of your loggers leave out the last line break?** CSV allows that, but such a log is
+   refused, since it can't be told from a download that's cut off inside its last cell.
 6. **Can a logger that rounds toward zero add a calibration shift afterward?** The side that a
    reading was rounded from is taken from its sign. If a shift has moved it across or away from
    zero, that's the wrong side, so for such a logger add the resolution to the accuracy.

@@ -63,7 +63,8 @@ a reading that's surely outside `missing.celsius`.
 **A log** is CSV, like [examples/log.csv](examples/log.csv), with a column `time` and a column of °C
 for each probe that it covers. An empty cell is a missed reading. Logs may overlap and be in any
 order, but two different readings of one probe at one time are refused. So is a column that isn't in
-the plan, and a probe that has no column in any log.
+the plan, and a probe that has no column in any log. A log has to end with a line break, since
+otherwise its last cell may have been cut short.
 
 Times are whole seconds in RFC 3339, with `Z` or an offset. Temperatures are from -200 to 1000 °C,
 with at most six decimal places. Thirty million readings take about 9 seconds and 1 GB.
@@ -121,6 +122,7 @@ out of memory, or wait for a pipe.
 - That the bounds are tight, so that a clear pass or failure isn't called a retest.
 - Decoding the plan's JSON, and copying its pass criteria to the code that judges by them.
 - That a probe with no column in any log is refused, and that valid files do get a verdict.
+- That a log that's cut short is refused, or gives only readings that the whole log has.
 - The words and numbers that the report prints, including the reasons for a retest, and the
   messages for refused input.
 

@@ -105,10 +105,14 @@ pub spec fn is_header_understood(header: [List<u8>], plan: Plan) -> Bool {
     }
 }
 
-pub spec fn is_understood(text: [u8], plan: Plan) -> Bool {
+pub spec fn is_table_understood(text: [u8], plan: Plan) -> Bool {
   rows = rows_of(text)
   csv.is_table_with_header(csv.without_bom(text, true), ',')
     and rows.size > 0
     and is_header_understood(rows[0], plan)
     and every index in 1..rows.size { is_row_understood(rows[0], rows[index], plan) }
+}
+
+pub spec fn is_understood(text: [u8], plan: Plan) -> Bool {
+  is_table_understood(text, plan) and text.ends_with("\n")
 }

@@ -35,10 +35,17 @@ pub fn Logs.add(edit self, plan: Plan, text: Str) fails Invalid {
   }
 
   @add_rows(plan, text) catch csv.ParseError(e) { fail Invalid { message: "{e}" } }
+
+  // What's left of a cut cell can still be valid, as 4 is of 41.5, or the offset +05 of +05:30.
+  if not text.ends_with("\n") {
+    fail Invalid {
+      message: "the last line has no line break, so it may be cut short. If it's whole, add one.",
+    }
+  }
 }
 
 fn Logs.add_rows(edit self, plan: Plan, text: Str) {
-  claim succeeds == log_format.is_understood(text, plan)
+  claim succeeds == log_format.is_table_understood(text, plan)
 
   spec table = log_format.rows_of(text)
   spec body = csv.without_bom(text, true)

@@ -56,8 +56,9 @@ test "a log that's cut anywhere is refused, or has only true readings" (
 }
 
 test "two different readings at one time are refused" {
-  expect refusal(["time,top\n2027-01-04T08:01:00Z,5", "time,top\n2027-01-04T09:01:00+01:00,9.5"])
-    == `the probe "top" reads both 5 and 9.5 at 2027-01-04T08:01:00Z`
+  expect refusal([
+    "time,top\n2027-01-04T08:01:00Z,5\n", "time,top\n2027-01-04T09:01:00+01:00,9.5\n",
+  ]) == `the probe "top" reads both 5 and 9.5 at 2027-01-04T08:01:00Z`
 }
 
 test "columns must match the plan" {
