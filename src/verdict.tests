@@ -55,6 +55,14 @@ test "cold time has its own allowance" {
   expect verdict_of([5, 5, 1]) == :failed
 }
 
+// The probe senses -0.9, which is cut to 0, and then a calibration adds 0.3. The truth is -0.6 °C.
+test "frost that's rounded toward zero and then shifted doesn't pass" {
+  probe = Probe { accuracy: 0.1, resolution: 1, rounding: :toward_zero }
+  evidence = Evidence { ..evidence_of([5.3, 5.3, 0.3]), probe }
+  no_frost = Criteria { ..criteria, storage: Band { low: 0, high: 8 } }
+  expect assess(evidence, no_frost).verdict(no_frost) == :retest
+}
+
 test "a gap passes only if the worst that it could hide would" {
   expect verdict_of([4, 4, 4, 4, 4, none]) == :passed
   expect verdict_of([4, 4, 4, 4, none, none]) == :retest
