@@ -8,19 +8,31 @@ pub type Rounding = nearest | down | up | toward_zero
 
 pub data Probe { accuracy: Tolerance, resolution: Tolerance, rounding: Rounding }
 
-// Whether the logger could show `shown` when its probe senses `sensed`. Loggers break ties in
-// different ways, so both ends of a step count.
+// Whether the logger could show `shown` when its probe senses `sensed`. It may add a calibration
+// shift after it rounds. A shift by whole steps is left out, since no reading could reveal it.
 pub spec fn Probe.can_show(self, sensed: Degrees, shown: Degrees) -> Bool {
-  lost = sensed.units - shown.units
+  @can_round(sensed.units, shown.units) or any shift: Int {
+    rounded = shown.units - shift
+    @resolution > 0
+      and rounded % @resolution.units == 0
+      and shift % @resolution.units != 0
+      and @can_round(sensed.units - shift, rounded)
+  }
+}
+
+// Both numbers are in millionths of a degree. Loggers break ties in different ways, so both ends of
+// a step count.
+spec fn Probe.can_round(self, exact: Int, rounded: Int) -> Bool {
+  lost = exact - rounded
   step = @resolution.units
   match @rounding {
     :nearest => -step <= 2 * lost <= step
     :down => 0 <= lost <= step
     :up => -step <= lost <= 0
-    :toward_zero => if sensed >= 0 {
-      shown >= 0 and 0 <= lost <= step
+    :toward_zero => if exact >= 0 {
+      rounded >= 0 and 0 <= lost <= step
     } else {
-      shown <= 0 and -step <= lost <= 0
+      rounded <= 0 and -step <= lost <= 0
     }
   }
 }
