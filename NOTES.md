@@ -15,9 +15,9 @@
    temperature, a storage range, and the most seconds allowed above it and below it.
 5. **Do any of your loggers leave out the last line break?** CSV allows that, but such a log is
    refused, since it can't be told from a download that's cut off inside its last cell.
-6. **Can a logger that rounds toward zero add a calibration shift afterward?** The side that a
-   reading was rounded from is taken from its sign. If a shift has moved it across or away from
-   zero, that's the wrong side, so for such a logger add the resolution to the accuracy.
+6. **Can a logger that rounds toward zero then shift its readings by whole steps?** The log wouldn't
+   show it. With a step of 1 and a shift of 1, a cabinet at 0.1 °C reads 1, which is taken for 1 to
+   2 °C, and could pass wrongly. The alternative is to allow a step on both sides of every reading.
 
 ## Rules that must always hold
 

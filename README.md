@@ -56,6 +56,10 @@ That prints:
 | `probes[].rounding` | `nearest`, `down`, `up` or `toward_zero`. |
 | `probes[].interval_seconds` | A reading stands until the next one, or for this long at most. All other time is missing. |
 
+With `toward_zero`, a reading's sign tells which side it was rounded from. One that isn't a multiple
+of the resolution was shifted afterward, so it may be from either side. A shift by whole steps can't
+be seen, so if your logger applies one after rounding toward zero, add the resolution to the accuracy.
+
 A swing between two readings can't be seen, so add what the cabinet can drift in one interval to the
 accuracy. A probe also can't pass if no reading covers any of the run, or if it has missing time and
 a reading that's surely outside `missing.celsius`.
@@ -79,8 +83,9 @@ A history here has one temperature for each second. These are proved for all inp
   cold time. A probe fails only if none of its allowed histories does.
 - Every allowed history's MKT, warm time and cold time are within the computed bounds.
 - The cabinet's true history is one of those allowed, if the probe is as accurate as the plan says
-  for as long as each reading stands, and the cabinet kept to `missing.celsius` in the gaps. Every
-  log allows at least one history, so no verdict holds just because there is none.
+  for as long as each reading stands, and the cabinet kept to `missing.celsius` in the gaps. That
+  covers a calibration shift after rounding, except one by whole steps with `toward_zero`.
+- Every log allows at least one history, so no verdict holds just because there is none.
 - Exponentials are rounded outward. The logarithm is taken by searching with them, and the proof of
   the MKT's bounds covers it.
 - Seconds inside, outside and uncertain add up exactly to the run's length.

@@ -51,9 +51,15 @@ pub fn Probe.band(self, shown: Stated) -> Band {
     :nearest => (half_step, half_step)
     :down => (0, @resolution)
     :up => (@resolution, 0)
+    // A shifted reading's sign doesn't tell which side it was rounded from.
+    :toward_zero if @is_shifted(shown) => (@resolution, @resolution)
     :toward_zero =>
       (if shown <= 0 { @resolution } else { 0 }, if shown >= 0 { @resolution } else { 0 })
   }
 
   Band { low: shown - below - @accuracy, high: shown + above + @accuracy }
+}
+
+fn Probe.is_shifted(self, shown: Stated) -> Bool {
+  @resolution > 0 and shown.units % @resolution.units != 0
 }

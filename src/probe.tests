@@ -12,6 +12,12 @@ test "rounding toward zero depends on the sign, and zero hides a step on each si
   expect half_degree(:toward_zero).band(0) == Band { low: -0.6, high: 0.6 }
 }
 
+test "a shifted reading may have been rounded toward zero from either side" {
+  expect half_degree(:toward_zero).band(0.2) == Band { low: -0.4, high: 0.8 }
+  expect half_degree(:toward_zero).band(-5.2) == Band { low: -5.8, high: -4.6 }
+  expect half_degree(:down).band(0.2) == Band { low: 0.1, high: 0.8 }
+}
+
 test "half of an odd step is rounded outward" {
   probe = Probe { accuracy: 0, resolution: 0.000003, rounding: :nearest }
   expect probe.band(0) == Band { low: -0.000002, high: 0.000002 }

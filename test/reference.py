@@ -56,6 +56,8 @@ def allowed_at(second, probe, readings):
     rounding = probe["rounding"]
     if rounding == "nearest":
         low, high = shown - step / 2, shown + step / 2
+    elif rounding == "toward_zero" and step and shown % step:
+        low, high = shown - step, shown + step
     elif rounding == "down" or (rounding == "toward_zero" and shown > 0):
         low, high = shown, shown + step
     elif rounding == "up" or shown < 0:
