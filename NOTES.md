@@ -9,8 +9,10 @@
 2. **What are the "limits for missing readings"?** They could be the temperatures that a missing
    reading may have had, or how much may be missing. Both are taken. The temperatures are required,
    since nothing can be bounded without them, and the amounts are optional.
-3. **What if the log contradicts those temperatures?** If a probe has missing time, and a reading
-   proves that the cabinet went outside the limits that are assumed for it, the probe can't pass.
+3. **What if the log contradicts those temperatures?** If a probe has missing time, and one of its
+   own readings in the run is surely outside the limits that are assumed for it, it can't pass.
+   No other reading counts. So with limits of 2 to 8 °C, a gap can pass although another probe reads
+   12 °C during it, or its own reads 25 °C as the gap and the run end. Should those mean a retest?
 4. **What is a pass?** The spec gives no criteria, so the engineers do: a range for the mean kinetic
    temperature, a storage range, and the most seconds allowed above it and below it.
 5. **Do any of your loggers leave out the last line break?** CSV allows that, but such a log is
@@ -18,6 +20,15 @@
 6. **Can a logger that rounds toward zero then shift its readings by whole steps?** The log wouldn't
    show it. With a step of 1 and a shift of 1, a cabinet at 0.1 °C reads 1, which is taken for 1 to
    2 °C, and could pass wrongly. The alternative is to allow a step on both sides of every reading.
+7. **Should a probe fail on the limits for missing readings alone?** It can today. A freezer that
+   always reads -20 °C fails if it has one gap and those limits were left at 2 to 8 °C, although the
+   report says that they're contradicted. So can a probe with no readings. The alternative is a retest.
+8. **Should an empty cell start a gap?** It's the same as no row, so probes with different intervals
+   can share a log. But if a 600 s interval is lengthened to 660 s for jitter, a missed reading counts
+   as only 540 s missing, and at 1200 s as none. That can make a pass.
+9. **What's the least constant that makes sense?** Anything from 1 is taken. So 83.144, entered in
+   kJ/mol by mistake for 10000 K, gives nearly a plain mean and can make a pass. The report doesn't
+   show the constant.
 
 ## Rules that must always hold
 
@@ -34,10 +45,9 @@
 - A run includes its first second and not the second at which it ends.
 - A reading from before the run counts for as much of its interval as falls in the run.
 - A reading that comes late leaves missing seconds. To allow for jitter, lengthen the interval.
-- An empty cell is the same as no row, so it doesn't cut the previous reading's interval short.
 - A reading needn't be a multiple of its probe's resolution, since calibration may have shifted it.
 - Logs are checked in full, so a bad cell or a conflict is refused even if it's outside the run.
-- Only a reading that stands for some of the run can contradict the limits for missing readings.
+- A leap second is read as the second after it, so it isn't counted in the run's length.
 - `--help` exits with 0, as a pass does, but prints no verdict.
 - A sure failure outranks a retest, for a probe and for the run.
 - A probe fails only if one criterion fails in every history. If every history fails, but not all by

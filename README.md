@@ -62,13 +62,13 @@ be seen, so if your logger applies one after rounding toward zero, add the resol
 
 A swing between two readings can't be seen, so add what the cabinet can drift in one interval to the
 accuracy. A probe also can't pass if no reading covers any of the run, or if it has missing time and
-a reading that's surely outside `missing.celsius`.
+one of its own readings during the run is surely outside `missing.celsius`.
 
 **A log** is CSV, like [examples/log.csv](examples/log.csv), with a column `time` and a column of °C
-for each probe that it covers. An empty cell is a missed reading. Logs may overlap and be in any
-order, but two different readings of one probe at one time are refused. So is a column that isn't in
-the plan, and a probe that has no column in any log. A log has to end with a line break, since
-otherwise its last cell may have been cut short.
+for each probe that it covers. An empty cell is no reading, so the one before it stands for the rest
+of its interval. Logs may overlap and be in any order, but two different readings of one probe at one
+time are refused. So is a column that isn't in the plan, and a probe that has no column in any log.
+A log has to end with a line break, since otherwise its last cell may have been cut short.
 
 Times are whole seconds in RFC 3339, with `Z` or an offset. Temperatures are from -200 to 1000 °C,
 with at most six decimal places. Thirty million readings take about 9 seconds and 1 GB.
@@ -95,8 +95,8 @@ A history here has one temperature for each second. These are proved for all inp
 - The missing seconds and the longest gap are exactly what going through the run second by second
   would find.
 - Each of the four reasons for a retest is found exactly when the readings bear it out: no readings,
-  too much missing, a gap that's too long, and contradicted limits. A probe with one can't pass, and
-  none of them fails a probe.
+  too much missing, a gap that's too long, and contradicted limits. A probe with one can't pass. It
+  can still fail on its MKT or its time too warm or cold, even if only `missing.celsius` puts it there.
 
 **From the logs to the report** (src/logs.stet, src/main.stet, src/report.stet)
 
