@@ -157,3 +157,47 @@ test "damaged input gets a whole report or a refusal" (is_plan: Bool, position: 
     }
   })
 }
+
+// A run from 08:00 to 09:00, whose readings stand for 1200 s and whose gaps are assumed to be 2 to
+// 8 °C. `limits` are those of both the MKT and storage, and each row is like "08:20 5".
+data Hour {
+  rows: List<Text>,
+  constant: Text = "10000",
+  limits: (Int, Int) = (2, 8),
+  max_warm_seconds: Int = 0,
+  probes: List<Text> = ["top"],
+}
+
+fn Hour.run(self) -> CommandResult {
+  limits = "\{ \"low\": {@limits.0}, \"high\": {@limits.1} }"
+  probes = @probes.map(name => """
+    \{ "name": "{name}", "accuracy_celsius": 0.25, "resolution_celsius": 0.5,
+      "rounding": "nearest", "interval_seconds": 1200 }
+    """)
+  write_file(
+    "plan",
+    """
+      \{
+        "start": "2027-01-04T08:00:00Z", "end": "2027-01-04T09:00:00Z",
+        "mkt_constant_kelvin": {@constant}, "mkt_celsius": {limits}, "storage_celsius": {limits},
+        "max_warm_seconds": {@max_warm_seconds}, "max_cold_seconds": 0,
+        "missing": \{ "celsius": \{ "low": 2, "high": 8 } }, "probes": [{probes.join(", ")}]
+      }
+      """,
+  )
+  rows = @rows.map(row => "2027-01-04T{row.replace(" ", ":00Z,")}\n")
+  write_file("log", "time,{@probes.join(",")}\n{rows.join("")}")
+  run_command("plan log")
+}
+
+test "a gap at the run's edge doesn't pass next to a reading of 25 °C" with scenarios {
+  hour = each(
+    Hour { rows: ["08:00 5", "08:20 5", "09:00 25"] },
+    Hour { rows: ["07:00 25", "08:20 5", "08:40 5"] },
+  )
+  with_example(() => {
+    result = hour.run()
+    expect result.exit_code == 3
+    expect result.stdout.contains("  A reading is outside the limits for missing readings")
+  })
+}
