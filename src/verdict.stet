@@ -146,6 +146,29 @@ pub proof fn assessments_judge_gaps(found: Assessment, evidence: Evidence, crite
   }
 }
 
+// A probe never passes with a gap next to a reading that's surely outside the limits for missing
+// ones, wherever that reading was taken.
+pub proof fn no_gap_passes_next_to_an_outlier(
+  found: Assessment,
+  evidence: Evidence,
+  criteria: Criteria,
+  second: Int,
+  index: Int,
+) {
+  require found.follows_from(evidence, criteria)
+  require 0 <= second < evidence.run_length, evidence.is_missing(second)
+  require 0 <= index < evidence.readings.size
+
+  spec reading = evidence.readings[index]
+  spec is_next_to_gap = every other in evidence.readings {
+    not (min(reading.at, second) < other.at < max(reading.at, second))
+  }
+
+  claim if is_next_to_gap and found.verdict(criteria) == :passed {
+    evidence.probe.band(reading.shown).overlaps(evidence.missing_limits)
+  }
+}
+
 // The conditions of `assessments_hold_for_every_history` can all be met at once, for any evidence
 // and criteria. So behind each pass there's a history that passes, and behind each failure there's
 // one that fails.
