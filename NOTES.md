@@ -9,10 +9,6 @@
 2. **What are the "limits for missing readings"?** They could be the temperatures that a missing
    reading may have had, or how much may be missing. Both are taken. The temperatures are required,
    since nothing can be bounded without them, and the amounts are optional.
-3. **What if the log contradicts those temperatures?** If a probe has missing time, and one of its
-   own readings in the run is surely outside the limits that are assumed for it, it can't pass.
-   No other reading counts. So with limits of 2 to 8 °C, a gap can pass although another probe reads
-   12 °C during it, or its own reads 25 °C as the gap and the run end. Should those mean a retest?
 4. **What is a pass?** The spec gives no criteria, so the engineers do: a range for the mean kinetic
    temperature, a storage range, and the most seconds allowed above it and below it.
 5. **Do any of your loggers leave out the last line break?** CSV allows that, but such a log is
@@ -39,6 +35,8 @@
 4. Exponentials and logarithms are always rounded outward.
 5. Seconds inside, outside and uncertain add up exactly to the run's length.
 6. No reading is guessed at or silently dropped. Input that can't be understood gets no verdict.
+7. A probe never passes with a gap next to one of its own readings that's surely outside
+   `missing.celsius`.
 
 ## Other rules
 

@@ -61,8 +61,13 @@ of the resolution was shifted afterward, so it may be from either side. A shift 
 be seen, so if your logger applies one after rounding toward zero, add the resolution to the accuracy.
 
 A swing between two readings can't be seen, so add what the cabinet can drift in one interval to the
-accuracy. A probe also can't pass if no reading covers any of the run, or if it has missing time and
-one of its own readings during the run is surely outside `missing.celsius`.
+accuracy.
+
+A probe's readings *contradict* `missing.celsius` if it has missing time, and one of these is surely
+outside that range: a reading that stands during the run, its last reading before a gap in the run,
+or its first after one, however far outside the run those were taken. Other readings outside the run
+don't count, and nor do another probe's. A probe can't pass if its readings contradict
+`missing.celsius`, or if no reading covers any of the run.
 
 **A log** is CSV, like [examples/log.csv](examples/log.csv), with a column `time` and a column of °C
 for each probe that it covers. An empty cell is no reading, so the one before it stands for the rest
@@ -97,6 +102,8 @@ A history here has one temperature for each second. These are proved for all inp
 - Each of the four reasons for a retest is found exactly when the readings bear it out: no readings,
   too much missing, a gap that's too long, and contradicted limits. A probe with one can't pass. It
   can still fail on its MKT or its time too warm or cold, even if only `missing.celsius` puts it there.
+- A probe never passes with a gap next to one of its own readings that's surely outside
+  `missing.celsius`.
 
 **From the logs to the report** (src/logs.stet, src/main.stet, src/report.stet)
 

@@ -1,7 +1,7 @@
 // Decides whether a log is complete enough for its bounds to count as a pass.
 part proofs/gaps
 
-import ./timeline { Evidence, Seconds, Span, Timeline, end_of, one_reading_stands }
+import ./timeline { Evidence, Reading, Seconds, Span, Timeline, end_of, one_reading_stands }
 
 // How much may be missing. An amount that's none has no limit.
 pub data Allowance { max_seconds: Seconds? = none, max_gap_seconds: Seconds? = none }
@@ -31,16 +31,25 @@ pub spec fn is_gap(evidence: Evidence, from: Int, to: Int) -> Bool {
     and every second in from..to { evidence.is_missing(second) }
 }
 
-// Whether some reading that stands during the run is surely outside the limits for missing ones.
+// Whether some reading that stands during the run, or is next to one of its gaps, is surely outside
+// the limits for missing ones.
 pub spec fn leaves_missing_limits(evidence: Evidence) -> Bool {
   any second in 0..evidence.run_length { is_surely_outside(evidence, second) }
 }
 
 pub spec fn is_surely_outside(evidence: Evidence, second: Int) -> Bool {
   any index, reading in evidence.readings {
-    evidence.stands(index, second)
+    (evidence.stands(index, second) or borders_gap(evidence, index, second))
       and not evidence.probe.band(reading.shown).overlaps(evidence.missing_limits)
   }
+}
+
+// Whether the second is missing, and this is the last reading before it or the first after it.
+pub spec fn borders_gap(evidence: Evidence, index: Int, second: Int) -> Bool {
+  evidence.is_missing(second)
+    and 0 <= index < evidence.readings.size
+    and (index == 0 or evidence.readings[index - 1].at < second)
+    and (index + 1 == evidence.readings.size or second < evidence.readings[index + 1].at)
 }
 
 pub spec fn Gaps.describe(self, evidence: Evidence) -> Bool {
@@ -70,8 +79,30 @@ pub fn measure(timeline: Timeline, evidence: Evidence) -> Gaps {
     longest,
     is_whole_run: seconds == timeline.length,
     are_limits_contradicted: seconds > 0
-      and timeline.spans.any(span => not span.band.overlaps(evidence.missing_limits)),
+      and (timeline.spans.any(span => not span.band.overlaps(evidence.missing_limits))
+        or has_outlier_beyond_edge(timeline, evidence)),
   }
+}
+
+// A reading next to a gap has a span of its own, unless the gap reaches the run's start or end.
+fn has_outlier_beyond_edge(timeline: Timeline, evidence: Evidence) -> Bool {
+  proved require timeline.is_of(evidence)
+  claim result == leaves_limits_beyond_edge(evidence)
+
+  proof readings_are_in_order(evidence)
+  proof span_is_uniform(evidence, timeline.spans[0])
+  proof span_is_uniform(evidence, timeline.spans[timeline.spans.size - 1])
+  starts_in_gap = timeline.spans[0].is_missing
+  ends_in_gap = timeline.spans[timeline.spans.size - 1].is_missing
+  readings = evidence.readings
+  before = readings.partition_point(reading => reading.at < 0) - 1
+  after = readings.partition_point(reading => reading.at < timeline.length)
+  (starts_in_gap and before >= 0 and is_outlier(evidence, readings[before]))
+    or (ends_in_gap and after < readings.size and is_outlier(evidence, readings[after]))
+}
+
+fn is_outlier(evidence: Evidence, reading: Reading) -> Bool {
+  not evidence.probe.band(reading.shown).overlaps(evidence.missing_limits)
 }
 
 // Whether the evidence gives this reason for a retest.

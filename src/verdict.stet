@@ -167,6 +167,10 @@ pub proof fn no_gap_passes_next_to_an_outlier(
   claim if is_next_to_gap and found.verdict(criteria) == :passed {
     evidence.probe.band(reading.shown).overlaps(evidence.missing_limits)
   }
+
+  prove if is_next_to_gap { gaps.borders_gap(evidence, index, second) }
+  prove gaps.is_gap(evidence, second, second + 1)
+  prove if found.verdict(criteria) == :passed { not gaps.is_surely_outside(evidence, second) }
 }
 
 // The conditions of `assessments_hold_for_every_history` can all be met at once, for any evidence

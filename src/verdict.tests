@@ -1,6 +1,6 @@
 import ./probe { Probe }
 import ./temperature { Stated }
-import ./timeline { Reading }
+import ./timeline { Elapsed, Reading }
 
 const criteria = Criteria {
   constant: 10_000,
@@ -100,4 +100,31 @@ test "limits for missing readings aren't trusted once the cabinet has left them"
   expect doubts_about([12.500001, none]) == [:limits_contradicted]
   expect doubts_about([none, 1.499999]) == [:limits_contradicted]
   expect doubts_about([30, -30]) == []  // Nothing is missing, so they aren't relied on.
+}
+
+// The run lasts 30 seconds, and each reading is given with its time.
+fn is_contradicted(readings: [(Elapsed, Stated)]) -> Bool {
+  evidence = Evidence {
+    ..evidence_of([none, none, none]),
+    readings: readings.map(((at, shown)) => Reading { at, shown }),
+  }
+
+  assess(evidence, criteria).gaps.are_limits_contradicted
+}
+
+test "the readings next to a gap count, however far outside the run they are" {
+  expect is_contradicted([(-10, 12.500001), (1, 5)])
+  expect is_contradicted([(19, 5), (30, 1.499999)])
+  expect is_contradicted([(-timeline.max_seconds, 25), (20, 5)])
+  expect is_contradicted([(0, 5), (timeline.max_seconds, 25)])
+  expect is_contradicted([(-99, 5), (99, 25)])
+  expect not is_contradicted([(-10, 12.5), (30, 1.5)])  // These may be inside the limits.
+}
+
+test "other readings outside the run don't count" {
+  expect not is_contradicted([(-99, 25), (0, 5), (20, 5), (99, 25)])
+  expect not is_contradicted([(-2, 25), (-1, 5), (29, 5), (30, 25)])
+  expect not is_contradicted([(-99, 25), (-98, 5), (98, 5), (99, 25)])
+  expect not is_contradicted([(-1, 25), (0, 5), (99, 5)])
+  expect not is_contradicted([(-99, 5), (20, 5), (30, 25)])
 }

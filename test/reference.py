@@ -67,6 +67,16 @@ def allowed_at(second, probe, readings):
     return low - exact(probe["accuracy_celsius"]), high + exact(probe["accuracy_celsius"])
 
 
+def bands_next_to_gaps(logged, probe, readings):
+    """The bands of the last reading before each missing second, and of the first after it."""
+    times = set()
+    for second, band in enumerate(logged):
+        if band is None:
+            times.add(max((at for at in readings if at < second), default=None))
+            times.add(min((at for at in readings if at > second), default=None))
+    return [allowed_at(at, probe, readings) for at in times - {None}]
+
+
 def worst(verdicts):
     return next(word for word in ("FAIL", "RETEST", "PASS") if word in verdicts)
 
@@ -86,6 +96,8 @@ def check_probe(section, plan, length, probe, readings):
     missing = plan["missing"]
     gap_low, gap_high = missing["celsius"]["low"], missing["celsius"]["high"]
     logged = [allowed_at(second, probe, readings) for second in range(length)]
+    counted = [band for band in logged if band] + bands_next_to_gaps(logged, probe, readings)
+    is_contradicted = None in logged and any(a > gap_high or b < gap_low for a, b in counted)
     bands = [band or (Decimal(gap_low), Decimal(gap_high)) for band in logged]
     coldest, warmest = zip(*bands)
     low, high = plan["storage_celsius"]["low"], plan["storage_celsius"]["high"]
@@ -114,7 +126,7 @@ def check_probe(section, plan, length, probe, readings):
         total == length,
         total > missing.get("max_seconds", length),
         longest > missing.get("max_gap_seconds", length),
-        total > 0 and (max(coldest) > gap_high or min(warmest) < gap_low),
+        is_contradicted,
     ]
     doubts = [doubt for doubt, holds in zip(DOUBTS, conditions, strict=True) if holds]
     allowed = f"allowed {missing['max_seconds']} s" if "max_seconds" in missing else "allowed any"

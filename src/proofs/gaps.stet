@@ -70,24 +70,91 @@ proof fn longest_span_is_longest_gap(timeline: Timeline, evidence: Evidence, lon
   }
 }
 
+proof fn readings_are_in_order(evidence: Evidence) {
+  claim every later, reading in evidence.readings {
+    every earlier in 0..later { evidence.readings[earlier].at < reading.at }
+  }
+}
+
+// Whether a reading outside the run is surely outside the limits, and next to a gap at that edge.
+spec fn leaves_limits_beyond_edge(evidence: Evidence) -> Bool {
+  any index, reading in evidence.readings {
+    not evidence.probe.band(reading.shown).overlaps(evidence.missing_limits)
+      and ((reading.at < 0 and borders_gap(evidence, index, 0))
+        or (reading.at >= evidence.run_length
+          and borders_gap(evidence, index, evidence.run_length - 1)))
+  }
+}
+
+// A reading next to a gap stands at some second of the run, unless that gap reaches the run's edge.
+proof fn neighbor_stands_or_is_beyond_edge(evidence: Evidence, index: Int, second: Int) {
+  require 0 <= second < evidence.run_length, borders_gap(evidence, index, second)
+
+  spec at = evidence.readings[index].at
+
+  claim if at < 0 {
+    evidence.stands(index, 0) or borders_gap(evidence, index, 0)
+  } else if at < evidence.run_length {
+    evidence.stands(index, at)
+  } else {
+    borders_gap(evidence, index, evidence.run_length - 1)
+  }
+}
+
+proof fn standing_reading_has_span(
+  timeline: Timeline,
+  evidence: Evidence,
+  index: Int,
+  second: Int,
+) {
+  require timeline.is_of(evidence),
+    0 <= second < evidence.run_length,
+    evidence.stands(index, second)
+
+  claim any span in timeline.spans {
+    span.band == evidence.probe.band(evidence.readings[index].shown)
+  }
+
+  span = timeline.spans[span_at(timeline.spans, timeline.spans.size, second)]
+  one_reading_stands(evidence, second)
+  prove span.band == evidence.probe.band(evidence.readings[index].shown)
+}
+
 proof fn spans_leave_limits(timeline: Timeline, evidence: Evidence) {
   require timeline.is_of(evidence)
 
-  claim leaves_missing_limits(evidence)
-    == any span in timeline.spans { not span.band.overlaps(evidence.missing_limits) }
+  spec is_found = leaves_limits_beyond_edge(evidence)
+    or any span in timeline.spans { not span.band.overlaps(evidence.missing_limits) }
+
+  claim leaves_missing_limits(evidence) == is_found
 
   prove every span in timeline.spans {
     if not span.band.overlaps(evidence.missing_limits) { is_surely_outside(evidence, span.from) }
   }
 
+  prove if leaves_limits_beyond_edge(evidence) {
+    is_surely_outside(evidence, 0) or is_surely_outside(evidence, evidence.run_length - 1)
+  }
+
   prove every second in 0..evidence.run_length {
-    if is_surely_outside(evidence, second) {
-      any span in timeline.spans { not span.band.overlaps(evidence.missing_limits) }
-    }
+    if is_surely_outside(evidence, second) { is_found }
   } by {
-    span = timeline.spans[span_at(timeline.spans, timeline.spans.size, second)]
-    one_reading_stands(evidence, second)
-    prove not span.band.overlaps(evidence.missing_limits)
+    prove every index, reading in evidence.readings {
+      if (evidence.stands(index, second) or borders_gap(evidence, index, second))
+          and not evidence.probe.band(reading.shown).overlaps(evidence.missing_limits) {
+        is_found
+      }
+    } by {
+      if evidence.stands(index, second) {
+        standing_reading_has_span(timeline, evidence, index, second)
+      } else {
+        neighbor_stands_or_is_beyond_edge(evidence, index, second)
+        first = max(reading.at, 0)
+        if first < evidence.run_length and evidence.stands(index, first) {
+          standing_reading_has_span(timeline, evidence, index, first)
+        }
+      }
+    }
   }
 }
 
