@@ -201,3 +201,15 @@ test "a gap at the run's edge doesn't pass next to a reading of 25 °C" with sce
     expect result.stdout.contains("  A reading is outside the limits for missing readings")
   })
 }
+
+const constant_refusal = `plan: "mkt_constant_kelvin": must be 1000 to 50000 `
+  + "(83.144 kJ/mol is 10000), and must have at most 6 digits after the point"
+
+// With 10000, the first of these runs fails and the second passes.
+test "a constant in kJ/mol or J/mol gets no verdict" with scenarios {
+  hour = each(
+    Hour { rows: ["08:00 4", "08:20 14", "08:40 4"], constant: "83.144", max_warm_seconds: 1200 },
+    Hour { rows: ["08:00 4", "08:20 10", "08:40 4"], constant: "83144", max_warm_seconds: 1200 },
+  )
+  with_example(() => { expect hour.run() == refusal(constant_refusal) })
+}
