@@ -1,5 +1,6 @@
 // These tests run the real main on a simulated machine.
 import server/scenarios { CommandResult, run_command, start_command, write_file }
+import ./temperature { Degrees }
 
 const example_plan: [u8] = embed "../examples/plan.json"
 const example_log: [u8] = embed "../examples/log.csv"
@@ -212,4 +213,30 @@ test "a constant in kJ/mol or J/mol gets no verdict" with scenarios {
     Hour { rows: ["08:00 4", "08:20 10", "08:40 4"], constant: "83144", max_warm_seconds: 1200 },
   )
   with_example(() => { expect hour.run() == refusal(constant_refusal) })
+}
+
+fn run_with_constant(constant: Str) -> CommandResult {
+  Hour { rows: ["08:00 5", "08:20 5", "08:40 5"], constant }.run()
+}
+
+type Kelvins = Degrees where 1000 <= it <= 50_000
+
+test "a constant from 1000 to 50000 gets a verdict that shows it" (constant: Kelvins)
+    with scenarios {
+  with_example(() => {
+    result = run_with_constant("{constant}")
+    shown = constant.text().without_trailing_zeros()
+    expect result.exit_code == 0
+    expect result.stdout.lines()[0].ends_with(", 3600 s, MKT constant {shown} K")
+  })
+}
+
+// The exponent takes a number past the digits that a constant can hold, at either end.
+test "any other constant is refused, with the range and the unit" (digits: Int, exponent: i8)
+    with scenarios {
+  constant = "{digits}e{exponent}"
+  if constant.to_float() is some(number) and 1000.0 <= number <= 50_000.0 { return }
+  with_example(() => {
+    expect run_with_constant(constant) == refusal(constant_refusal)
+  })
 }
