@@ -22,9 +22,6 @@
 8. **Should an empty cell start a gap?** It's the same as no row, so probes with different intervals
    can share a log. But if a 600 s interval is lengthened to 660 s for jitter, a missed reading counts
    as only 540 s missing, and at 1200 s as none. That can make a pass.
-9. **What's the least constant that makes sense?** Anything from 1 is taken. So 83.144, entered in
-   kJ/mol by mistake for 10000 K, gives nearly a plain mean and can make a pass. The report doesn't
-   show the constant.
 
 ## Rules that must always hold
 

@@ -20,7 +20,7 @@ Build it, and give it a plan and one or more logs:
 
 That prints:
 
-    Run from 2027-01-04T08:00:00Z to 2027-01-04T10:00:00Z, 7200 s
+    Run from 2027-01-04T08:00:00Z to 2027-01-04T10:00:00Z, 7200 s, MKT constant 10000 K
 
     Probe top: PASS
       Mean kinetic temperature  4.285843 to 6.589162 °C   allowed 3 to 7 °C           PASS
@@ -44,7 +44,7 @@ That prints:
 | Field | Meaning |
 |-|-|
 | `start`, `end` | The run's times. |
-| `mkt_constant_kelvin` | The constant in exp(-constant / T), from 1 to 1,000,000. For the usual 83.144 kJ/mol, it's 10000. |
+| `mkt_constant_kelvin` | The constant in exp(-constant / T), from 1000 to 50000. For the usual 83.144 kJ/mol, it's 10000. |
 | `mkt_celsius` | The range that the MKT has to be in. |
 | `storage_celsius` | Above this range is too warm, and below it is too cold. |
 | `max_warm_seconds`, `max_cold_seconds` | The most time allowed, in all, on each side. |

@@ -1,4 +1,4 @@
-Run from 2027-01-04T08:00:00Z to 2027-01-04T10:00:00Z, 7200 s
+Run from 2027-01-04T08:00:00Z to 2027-01-04T10:00:00Z, 7200 s, MKT constant 10000 K
 
 Probe top: PASS
   Mean kinetic temperature  4.285843 to 6.589162 °C   allowed 3 to 7 °C           PASS

@@ -94,7 +94,7 @@ test "the report gives the limits on missing time, and each one that's broken" w
 }
 
 test "the largest numbers that a plan and a log may have get a verdict" with scenarios {
-  constant = each(1, 1_000_000)
+  constant = each(1000, 50_000)
   with_example(() => {
     widest = `{ "low": -200, "high": 1000 }`
     write_file(

@@ -9,8 +9,9 @@ import ./decay { Exponent, Fraction, is_at_least_power, is_at_most_power, one, s
 import ./temperature { Band, Celsius, Degrees }
 import ./timeline { Span, Timeline, end_of, stays_within, tiles }
 
-// The activation energy over the gas constant, in kelvins. Pharmacopoeias use 10,000.
-pub type Constant = Degrees where 1 <= it <= 1_000_000
+// The activation energy over the gas constant, in kelvins. Pharmacopoeias use 10,000. The range
+// leaves out 83.144 and 83,144, which are their activation energy in kJ/mol and in J/mol.
+pub type Constant = Degrees where 1000 <= it <= 50_000
 
 const absolute_zero: Degrees = -273.15
 

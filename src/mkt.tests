@@ -30,9 +30,9 @@ test "warm time counts for more than cold time" {
 }
 
 test "one hot second in the longest run, with the largest constant" {
-  // The MKT is 958.122145414 °C.
-  band = bounds(run_of([(1, 1000), (max_seconds - 1, -200)]), 1_000_000)
-  expect band.low <= 958.122145 and 958.122146 <= band.high
+  // The MKT is 484.570407172 °C.
+  band = bounds(run_of([(1, 1000), (max_seconds - 1, -200)]), 50_000)
+  expect band.low <= 484.570407 and 484.570408 <= band.high
   expect band.high - band.low <= 0.00001
 }
 

@@ -52,8 +52,18 @@ fn has_distinct_names(probes: [PlannedProbe]) -> Bool {
   Set.of(probes.map(probe => probe.name)).size == probes.size
 }
 
+const constant_rule: LogLine =
+  "must be 1000 to 50000 (83.144 kJ/mol is 10000), and must have at most 6 digits after the point"
+
 // A misspelled name is refused, since skipping it could drop a limit.
-pub fn parse(source: [u8]) -> Plan { json.decode_strict<Plan>(source) }
+pub fn parse(source: [u8]) -> Plan {
+  json.decode_strict<Plan>(source) catch e {
+    if e.path != "mkt_constant_kelvin" or e.cause != :invalid { fail e }
+
+    // A message on the type wouldn't reach 83.14462618, which is refused for its digits first.
+    fail json.Error { ..e, reason: constant_rule }
+  }
+}
 
 pub fn Plan.elapsed(self, instant: Instant) -> Elapsed {
   instant.to_parts().0 - @start.to_parts().0

@@ -41,7 +41,6 @@ test "a plan that makes no sense is refused, with the reason" {
   expect refusal("10:00:00Z", "10:00:00")
     == `"end": must be a date and time, such as 2026-01-02T03:04:05Z`
   expect refusal(`"low": 3`, `"low": 7.1`) == `"mkt_celsius": low must not be above high`
-  expect refusal("10000", "0") == `"mkt_constant_kelvin": must be 1 to 1000000`
   expect refusal("0.3", "-0.3") == `"probes[0].accuracy_celsius": must be 0 to 25`
   expect refusal("0.3", "0.3000001")
     == `"probes[0].accuracy_celsius": must have at most 6 digits after the point`
@@ -53,4 +52,12 @@ test "a plan that makes no sense is refused, with the reason" {
   expect refusal(`"down"`, `"even"`)
     == `"probes[1].rounding": must be nearest, down, up or toward_zero`
   expect refusal(": 600", ": 0") == `"probes[0].interval_seconds": must be 1 to 400000000000`
+}
+
+test "the constant is from 1000 to 50000, and a refusal says what unit it's in" {
+  expect refusal("10000", each("1000", "50000")) == "accepted"
+  expect refusal("10000", each("0", "999.999999", "50000.000001", "83.14462618", "1e30"))
+    == `"mkt_constant_kelvin": must be 1000 to 50000 (83.144 kJ/mol is 10000), `
+      + "and must have at most 6 digits after the point"
+  expect refusal(`"mkt_constant_kelvin": 10000,`, "") == `"mkt_constant_kelvin": is needed`
 }

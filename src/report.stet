@@ -47,7 +47,8 @@ spec fn are_sections(sections: [Text], plan: Plan, outcome: Outcome) -> Bool {
 }
 
 fn heading(plan: Plan) -> Text {
-  "Run from {plan.start} to {plan.end}, {plan.run_length()} s\n\n"
+  constant = plan.mkt_constant_kelvin.text().without_trailing_zeros()
+  "Run from {plan.start} to {plan.end}, {plan.run_length()} s, MKT constant {constant} K\n\n"
 }
 
 fn probe_section(name: Str, found: Assessment, criteria: Criteria) -> Text {

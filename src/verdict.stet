@@ -126,6 +126,8 @@ pub proof fn assessments_hold_for_every_history(
     spans_hold_every_history(evidence, timeline.spans, history)
     mkt.bounds_hold_every_history(found.mkt, timeline, criteria.constant, history, weight)
   }
+
+  mkt.bands_agree_on_mkt(found.mkt, criteria.mkt, criteria.constant, history, weight)
 }
 
 // What an assessment promises about the missing time. A pass never rests on more of it than the

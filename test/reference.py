@@ -103,8 +103,9 @@ def check_probe(section, plan, length, probe, readings):
     low, high = plan["storage_celsius"]["low"], plan["storage_celsius"]["high"]
 
     least, most = map(Decimal, re.search(r"temperature +(\S+) to (\S+)", section).groups())
-    assert -MODEL_ERROR <= mkt(coldest, plan["mkt_constant_kelvin"]) - least <= MOST_SLACK
-    assert -MODEL_ERROR <= most - mkt(warmest, plan["mkt_constant_kelvin"]) <= MOST_SLACK
+    constant = exact(plan["mkt_constant_kelvin"])
+    assert -MODEL_ERROR <= mkt(coldest, constant) - least <= MOST_SLACK
+    assert -MODEL_ERROR <= most - mkt(warmest, constant) <= MOST_SLACK
     checks = [[
         "Mean kinetic temperature",
         f"{least:.6f} to {most:.6f} °C",
@@ -156,7 +157,7 @@ def random_plan(rng, length, center):
     return {
         "start": timestamp(0),
         "end": timestamp(length),
-        "mkt_constant_kelvin": rng.choice([100, 10_000, 10_000, 30_000, 1_000_000]),
+        "mkt_constant_kelvin": rng.choice([1000, 9999.75, 10_000, 30_000, 50_000]),
         "mkt_celsius": limits(6),
         "storage_celsius": limits(5),
         "max_warm_seconds": rng.randint(0, length),
@@ -215,7 +216,7 @@ def check_run(seed):
     try:
         heading, *sections, ending = result.stdout.split("\n\n")
         times = f"{plan['start']} to {plan['end']}".replace("+00:00", "Z")
-        assert heading == f"Run from {times}, {length} s"
+        assert heading == f"Run from {times}, {length} s, MKT constant {plan['mkt_constant_kelvin']} K"
         verdicts, doubts = zip(*(
             check_probe(section, plan, length, probe, logs[probe["name"]])
             for section, probe in zip(sections, plan["probes"], strict=True)

@@ -314,3 +314,20 @@ proof fn lower_bound_holds(
     )
   }
 }
+
+// An MKT that's in one band is in any that contains it, and in none that's apart from it.
+pub proof fn bands_agree_on_mkt(
+  band: Band,
+  other: Band,
+  constant: Constant,
+  history: [Celsius],
+  weight: fn(Celsius) -> Int,
+) {
+  require is_exponential(weight, constant), history.size > 0, mkt_is_in(history, weight, band)
+
+  claim if other.contains(band) { mkt_is_in(history, weight, other) }
+  claim if not other.overlaps(band) { not mkt_is_in(history, weight, other) }
+
+  prove if other.high < band.low { weight(other.high) < weight(band.low) }
+  prove if band.high < other.low { weight(band.high) < weight(other.low) }
+}
