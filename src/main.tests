@@ -240,3 +240,44 @@ test "any other constant is refused, with the range and the unit" (digits: Int, 
     expect run_with_constant(constant) == refusal(constant_refusal)
   })
 }
+
+fn expect_report(hour: Hour, exit_code: u8, report: Str) {
+  with_example(() => {
+    expect hour.run() == CommandResult { exit_code, stdout: "{report}\n" }
+  })
+}
+
+test "a good freezer doesn't fail on limits for missing readings that it contradicts"
+    with scenarios {
+  report = """
+    Run from 2027-01-04T08:00:00Z to 2027-01-04T09:00:00Z, 3600 s, MKT constant 10000 K
+
+    Probe top: RETEST
+      Mean kinetic temperature  -23.061922 to 843.775788 °C  allowed -25 to -15 °C  RETEST
+      Too warm                  0 to 1200 s                  allowed 0 s            RETEST
+      Too cold                  0 to 1200 s                  allowed 0 s            RETEST
+      Missing                   1200 s, longest gap 1200 s   allowed any            RETEST
+      Seconds against -25 to -15 °C: 2400 inside, 0 outside, 1200 uncertain
+      A reading is outside the limits for missing readings, so a gap may be too.
+
+    Run: RETEST
+    """
+  expect_report(Hour { rows: ["08:00 -20", "08:40 -20"], limits: (-25, -15) }, 3, report)
+}
+
+test "a probe with no readings doesn't fail on the limits for missing ones" with scenarios {
+  report = """
+    Run from 2027-01-04T08:00:00Z to 2027-01-04T09:00:00Z, 3600 s, MKT constant 1000 K
+
+    Probe top: RETEST
+      Mean kinetic temperature  -200.000000 to 1000.000000 °C  allowed -25 to -15 °C  RETEST
+      Too warm                  0 to 3600 s                    allowed 0 s            RETEST
+      Too cold                  0 to 3600 s                    allowed 0 s            RETEST
+      Missing                   3600 s, longest gap 3600 s     allowed any            RETEST
+      Seconds against -25 to -15 °C: 0 inside, 0 outside, 3600 uncertain
+      No reading covers any of the run.
+
+    Run: RETEST
+    """
+  expect_report(Hour { rows: [], constant: "1000", limits: (-25, -15) }, 3, report)
+}
