@@ -45,6 +45,11 @@ pub spec fn Evidence.allows(self, history: [Celsius]) -> Bool {
   }
 }
 
+// The same readings, with other limits for the time when none stands.
+pub spec fn Evidence.assuming(self, missing_limits: Band) -> Evidence {
+  Evidence { ..self, missing_limits }
+}
+
 // The seconds from `from` up to, but not including, `to`.
 pub data Span { from: Seconds, to: Seconds, band: Band, is_missing: Bool } where from < to
 

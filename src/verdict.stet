@@ -175,6 +175,22 @@ pub proof fn no_gap_passes_next_to_an_outlier(
   prove if found.verdict(criteria) == :passed { not gaps.is_surely_outside(evidence, second) }
 }
 
+// A probe whose readings contradict the limits for missing ones, or cover none of the run, fails
+// only if it would fail whatever happened in its gaps.
+pub proof fn no_failure_rests_on_unfounded_limits(
+  found: Assessment,
+  evidence: Evidence,
+  criteria: Criteria,
+  history: [Celsius],
+  weight: fn(Celsius) -> Int,
+) {
+  require found.follows_from(evidence, criteria), mkt.is_exponential(weight, criteria.constant)
+  require leaves_missing_limits(evidence) or missing_seconds(evidence) == evidence.run_length
+  require evidence.assuming(Band { low: -200, high: 1000 }).allows(history)
+
+  claim if found.verdict(criteria) == :failed { not criteria.accept(history, weight) }
+}
+
 // The conditions of `assessments_hold_for_every_history` can all be met at once, for any evidence
 // and criteria. So behind each pass there's a history that passes, and behind each failure there's
 // one that fails.
