@@ -16,9 +16,6 @@
 6. **Can a logger that rounds toward zero then shift its readings by whole steps?** The log wouldn't
    show it. With a step of 1 and a shift of 1, a cabinet at 0.1 °C reads 1, which is taken for 1 to
    2 °C, and could pass wrongly. The alternative is to allow a step on both sides of every reading.
-7. **Should a probe fail on the limits for missing readings alone?** It can today. A freezer that
-   always reads -20 °C fails if it has one gap and those limits were left at 2 to 8 °C, although the
-   report says that they're contradicted. So can a probe with no readings. The alternative is a retest.
 8. **Should an empty cell start a gap?** It's the same as no row, so probes with different intervals
    can share a log. But if a 600 s interval is lengthened to 660 s for jitter, a missed reading counts
    as only 540 s missing, and at 1200 s as none. That can make a pass.
@@ -34,6 +31,8 @@
 6. No reading is guessed at or silently dropped. Input that can't be understood gets no verdict.
 7. A probe never passes with a gap next to one of its own readings that's surely outside
    `missing.celsius`.
+8. A probe whose readings contradict `missing.celsius`, or don't cover any of the run, fails only if
+   it fails at every temperature that its gaps could have had.
 
 ## Other rules
 

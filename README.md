@@ -66,8 +66,12 @@ accuracy.
 A probe's readings *contradict* `missing.celsius` if it has missing time, and one of these is surely
 outside that range: a reading that stands during the run, its last reading before a gap in the run,
 or its first after one, however far outside the run those were taken. Other readings outside the run
-don't count, and nor do another probe's. A probe can't pass if its readings contradict
-`missing.celsius`, or if no reading covers any of the run.
+don't count, and nor do another probe's.
+
+If a probe's readings contradict `missing.celsius`, or no reading covers any of the run, that range
+isn't used for it, and its missing seconds may be anything from -200 to 1000 °C. It can't pass, and
+fails only if it would whatever happened in its gaps. Other probes keep the plan's range, and can
+fail on that alone, even if they have more missing time than the plan allows.
 
 **A log** is CSV, like [examples/log.csv](examples/log.csv), with a column `time` and a column of °C
 for each probe that it covers. An empty cell is no reading, so the one before it stands for the rest
@@ -80,7 +84,9 @@ with at most six decimal places. Thirty million readings take about 9 seconds an
 
 ## What's proved, and what's tested
 
-A history here has one temperature for each second. These are proved for all inputs.
+A history here has one temperature for each second. It's allowed if it agrees with the readings, and
+its gaps keep to `missing.celsius`, or to -200 to 1000 °C where that range isn't used. These are
+proved for all inputs.
 
 **The verdicts** (src/verdict.stet, src/run.stet)
 
@@ -95,15 +101,16 @@ A history here has one temperature for each second. These are proved for all inp
   the MKT's bounds covers it.
 - Seconds inside, outside and uncertain add up exactly to the run's length.
 
-**Missing time** (src/gaps.stet)
+**Missing time** (src/gaps.stet, src/verdict.stet)
 
 - The missing seconds and the longest gap are exactly what going through the run second by second
   would find.
 - Each of the four reasons for a retest is found exactly when the readings bear it out: no readings,
-  too much missing, a gap that's too long, and contradicted limits. A probe with one can't pass. It
-  can still fail on its MKT or its time too warm or cold, even if only `missing.celsius` puts it there.
+  too much missing, a gap that's too long, and contradicted limits. A probe with one can't pass.
 - A probe never passes with a gap next to one of its own readings that's surely outside
   `missing.celsius`.
+- A probe whose readings contradict `missing.celsius`, or cover none of the run, fails only if it
+  would with any temperatures from -200 to 1000 °C in its gaps.
 
 **From the logs to the report** (src/logs.stet, src/main.stet, src/report.stet)
 

@@ -1,6 +1,7 @@
 // Decides whether a log is complete enough for its bounds to count as a pass.
 part proofs/gaps
 
+import ./temperature { Celsius, any_stated }
 import ./timeline { Evidence, Reading, Seconds, Span, Timeline, end_of, one_reading_stands }
 
 // How much may be missing. An amount that's none has no limit.
@@ -50,6 +51,14 @@ pub spec fn borders_gap(evidence: Evidence, index: Int, second: Int) -> Bool {
     and 0 <= index < evidence.readings.size
     and (index == 0 or evidence.readings[index - 1].at < second)
     and (index + 1 == evidence.readings.size or second < evidence.readings[index + 1].at)
+}
+
+// The evidence that a probe is judged on. It has the plan's limits for missing readings, unless the
+// readings contradict those or cover none of the run.
+pub spec fn trusted(evidence: Evidence) -> Evidence {
+  is_unfounded = is_gap(evidence, 0, evidence.run_length)
+    or (has_gap(evidence, 1) and leaves_missing_limits(evidence))
+  if is_unfounded { evidence.assuming(any_stated) } else { evidence }
 }
 
 pub spec fn Gaps.describe(self, evidence: Evidence) -> Bool {

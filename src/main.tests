@@ -191,16 +191,58 @@ fn Hour.run(self) -> CommandResult {
   run_command("plan log")
 }
 
-test "a gap at the run's edge doesn't pass next to a reading of 25 °C" with scenarios {
-  hour = each(
-    Hour { rows: ["08:00 5", "08:20 5", "09:00 25"] },
-    Hour { rows: ["07:00 25", "08:20 5", "08:40 5"] },
-  )
+fn expect_report(hour: Hour, exit_code: u8, report: Str) {
   with_example(() => {
-    result = hour.run()
-    expect result.exit_code == 3
-    expect result.stdout.contains("  A reading is outside the limits for missing readings")
+    expect hour.run() == CommandResult { exit_code, stdout: "{report}\n" }
   })
+}
+
+test "a gap at the run's edge doesn't pass next to a reading of 25 °C" with scenarios {
+  rows: List<Text> = each(["08:00 5", "08:20 5", "09:00 25"], ["07:00 25", "08:20 5", "08:40 5"])
+  report = """
+    Run from 2027-01-04T08:00:00Z to 2027-01-04T09:00:00Z, 3600 s, MKT constant 10000 K
+
+    Probe top: RETEST
+      Mean kinetic temperature  1.409085 to 843.775788 °C   allowed 2 to 8 °C  RETEST
+      Too warm                  0 to 1200 s                 allowed 0 s        RETEST
+      Too cold                  0 to 1200 s                 allowed 0 s        RETEST
+      Missing                   1200 s, longest gap 1200 s  allowed any        RETEST
+      Seconds against 2 to 8 °C: 2400 inside, 0 outside, 1200 uncertain
+      A reading is outside the limits for missing readings, so a gap may be too.
+
+    Run: RETEST
+    """
+  expect_report(Hour { rows }, 3, report)
+}
+
+test "a gap isn't doubted for another probe's reading, or one beyond a logged edge" with scenarios {
+  hour = Hour {
+    rows: ["07:40 25,25", "08:00 5,4", "08:20 ,10", "08:40 5,4", "09:00 25,25"],
+    constant: "9999.75",
+    max_warm_seconds: 1200,
+    probes: ["top", "door"],
+  }
+
+  report = """
+    Run from 2027-01-04T08:00:00Z to 2027-01-04T09:00:00Z, 3600 s, MKT constant 9999.75 K
+
+    Probe top: PASS
+      Mean kinetic temperature  3.749277 to 6.419642 °C     allowed 2 to 8 °C  PASS
+      Too warm                  0 to 0 s                    allowed 1200 s     PASS
+      Too cold                  0 to 0 s                    allowed 0 s        PASS
+      Missing                   1200 s, longest gap 1200 s  allowed any        PASS
+      Seconds against 2 to 8 °C: 3600 inside, 0 outside, 0 uncertain
+
+    Probe door: PASS
+      Mean kinetic temperature  6.013466 to 7.009564 °C  allowed 2 to 8 °C  PASS
+      Too warm                  1200 to 1200 s           allowed 1200 s     PASS
+      Too cold                  0 to 0 s                 allowed 0 s        PASS
+      Missing                   0 s, longest gap 0 s     allowed any        PASS
+      Seconds against 2 to 8 °C: 2400 inside, 1200 outside, 0 uncertain
+
+    Run: PASS
+    """
+  expect_report(hour, 0, report)
 }
 
 const constant_refusal = `plan: "mkt_constant_kelvin": must be 1000 to 50000 `
@@ -241,12 +283,6 @@ test "any other constant is refused, with the range and the unit" (digits: Int, 
   })
 }
 
-fn expect_report(hour: Hour, exit_code: u8, report: Str) {
-  with_example(() => {
-    expect hour.run() == CommandResult { exit_code, stdout: "{report}\n" }
-  })
-}
-
 test "a good freezer doesn't fail on limits for missing readings that it contradicts"
     with scenarios {
   report = """
@@ -280,4 +316,21 @@ test "a probe with no readings doesn't fail on the limits for missing ones" with
     Run: RETEST
     """
   expect_report(Hour { rows: [], constant: "1000", limits: (-25, -15) }, 3, report)
+}
+
+test "a probe still fails if it would whatever happened in its gaps" with scenarios {
+  report = """
+    Run from 2027-01-04T08:00:00Z to 2027-01-04T09:00:00Z, 3600 s, MKT constant 50000 K
+
+    Probe top: FAIL
+      Mean kinetic temperature  12.835218 to 965.354130 °C  allowed 2 to 8 °C  FAIL
+      Too warm                  2400 to 3600 s              allowed 0 s        FAIL
+      Too cold                  0 to 1200 s                 allowed 0 s        RETEST
+      Missing                   1200 s, longest gap 1200 s  allowed any        RETEST
+      Seconds against 2 to 8 °C: 0 inside, 2400 outside, 1200 uncertain
+      A reading is outside the limits for missing readings, so a gap may be too.
+
+    Run: FAIL
+    """
+  expect_report(Hour { rows: ["08:00 14", "08:40 14"], constant: "50000" }, 1, report)
 }

@@ -12,6 +12,9 @@ pub type Celsius = Degrees where -250 <= it <= 1050
 // All the temperatures from `low` to `high`, including both.
 pub data Band { low: Celsius, high: Celsius } where low <= high
 
+// Every temperature that can be stated.
+pub const any_stated = Band { low: -200, high: 1000 }
+
 pub fn Band.has(self, temperature: Degrees) -> Bool { @low <= temperature <= @high }
 
 pub fn Band.contains(self, other: Band) -> Bool {

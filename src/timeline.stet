@@ -2,7 +2,7 @@
 part proofs/timeline
 
 import ./probe { Probe }
-import ./temperature { Band, Celsius, Degrees, Stated }
+import ./temperature { Band, Celsius, Degrees, Stated, any_stated }
 
 // More than the years 0 to 9999, which is all that a timestamp can name.
 pub const max_seconds = 400_000_000_000
@@ -20,9 +20,11 @@ pub data Evidence {
   run_length: Length,
   probe: Probe,
   interval: Length,      // The longest that one reading can stand for.
-  missing_limits: Band,  // The temperatures that are allowed when no reading stands.
+  missing_limits: Band,  // The temperatures that are assumed when no reading stands.
   readings: List<Reading>,
-} where every i in 1..readings.size { readings[i - 1].at < readings[i].at }
+}
+  where any_stated.contains(missing_limits),
+    every i in 1..readings.size { readings[i - 1].at < readings[i].at }
 
 // A reading stands from its own time until the next one, or until its interval is over.
 pub spec fn Evidence.stands(self, index: Int, second: Int) -> Bool {
@@ -47,6 +49,8 @@ pub spec fn Evidence.allows(self, history: [Celsius]) -> Bool {
 
 // The same readings, with other limits for the time when none stands.
 pub spec fn Evidence.assuming(self, missing_limits: Band) -> Evidence {
+  require any_stated.contains(missing_limits)
+
   Evidence { ..self, missing_limits }
 }
 
@@ -134,6 +138,19 @@ pub fn Timeline.of(evidence: Evidence) -> Timeline {
 
   if done < length { spans.push(evidence.gap(done, length)) }
   Timeline { length, spans }
+}
+
+// Lets the missing seconds have any temperature.
+pub fn Timeline.widen_gaps(edit self) {
+  claim never panics
+  claim terminates
+  claim every evidence: Evidence {
+    if (old self).is_of(evidence) { @is_of(evidence.assuming(any_stated)) }
+  }
+
+  for edit span in @spans {
+    if span.is_missing { span.band = any_stated }
+  }
 }
 
 fn Evidence.gap(self, from: Seconds, to: Seconds) -> Span {

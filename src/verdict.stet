@@ -1,6 +1,6 @@
 // Decides what one probe's evidence proves, and what that means for the run.
 import ./excursions { Excursions, SecondsRange, cold_seconds, warm_seconds }
-import ./gaps { Allowance, Doubt, Gaps, has_gap, leaves_missing_limits, missing_seconds }
+import ./gaps { Allowance, Doubt, Gaps, has_gap, leaves_missing_limits, missing_seconds, trusted }
 import ./mkt
 import ./temperature { Band, Celsius }
 import ./timeline { Evidence, Seconds, Timeline, some_history_is_allowed, spans_hold_every_history }
@@ -32,11 +32,13 @@ pub fn assess(evidence: Evidence, criteria: Criteria) -> Assessment {
     == evidence.run_length
   claim result.follows_from(evidence, criteria)
 
-  timeline = Timeline.of(evidence)
+  var timeline = Timeline.of(evidence)
+  measured = gaps.measure(timeline, evidence)
+  if measured.is_whole_run or measured.are_limits_contradicted { timeline.widen_gaps() }
   Assessment {
     mkt: mkt.bounds(timeline, criteria.constant),
     excursions: excursions.tally(timeline, criteria.storage),
-    gaps: gaps.measure(timeline, evidence),
+    gaps: measured,
   }
 }
 
@@ -87,7 +89,7 @@ pub fn worst(verdicts: [Verdict]) -> Verdict {
 // What `assess` establishes, and the lemma below starts from.
 pub spec fn Assessment.follows_from(self, evidence: Evidence, criteria: Criteria) -> Bool {
   @gaps.describe(evidence)
-    and any timeline: Timeline { @follows_through(timeline, evidence, criteria) }
+    and any timeline: Timeline { @follows_through(timeline, trusted(evidence), criteria) }
 }
 
 spec fn Assessment.follows_through(
@@ -101,7 +103,7 @@ spec fn Assessment.follows_through(
     and @excursions.enclose_all(timeline, criteria.storage)
 }
 
-// What an assessment promises about each history that its evidence allows.
+// What an assessment promises about each history that its trusted evidence allows.
 pub proof fn assessments_hold_for_every_history(
   found: Assessment,
   evidence: Evidence,
@@ -110,7 +112,7 @@ pub proof fn assessments_hold_for_every_history(
   weight: fn(Celsius) -> Int,
 ) {
   require found.follows_from(evidence, criteria)
-  require evidence.allows(history), mkt.is_exponential(weight, criteria.constant)
+  require trusted(evidence).allows(history), mkt.is_exponential(weight, criteria.constant)
 
   claim mkt.mkt_is_in(history, weight, found.mkt)
   claim found.excursions.enclose(history, criteria.storage)
@@ -118,12 +120,12 @@ pub proof fn assessments_hold_for_every_history(
   claim if found.verdict(criteria) == :failed { not criteria.accept(history, weight) }
 
   prove every timeline: Timeline {
-    if found.follows_through(timeline, evidence, criteria) {
+    if found.follows_through(timeline, trusted(evidence), criteria) {
       mkt.mkt_is_in(history, weight, found.mkt)
         and found.excursions.enclose(history, criteria.storage)
     }
   } by {
-    spans_hold_every_history(evidence, timeline.spans, history)
+    spans_hold_every_history(trusted(evidence), timeline.spans, history)
     mkt.bounds_hold_every_history(found.mkt, timeline, criteria.constant, history, weight)
   }
 
@@ -189,6 +191,10 @@ pub proof fn no_failure_rests_on_unfounded_limits(
   require evidence.assuming(Band { low: -200, high: 1000 }).allows(history)
 
   claim if found.verdict(criteria) == :failed { not criteria.accept(history, weight) }
+
+  gaps.trust_loses_no_history(evidence, history)
+  gaps.count_tells_gaps(evidence)
+  assessments_hold_for_every_history(found, evidence, criteria, history, weight)
 }
 
 // The conditions of `assessments_hold_for_every_history` can all be met at once, for any evidence
@@ -201,14 +207,14 @@ pub proof fn assessments_hold_for_some_history(
 ) {
   require found.follows_from(evidence, criteria)
 
-  spec history = evidence.face_value()
+  spec history = trusted(evidence).face_value()
   spec is_accepted =
     criteria.accept(history, temperature => mkt.sample_weight(criteria.constant, temperature))
 
   claim if found.verdict(criteria) == :passed { is_accepted }
   claim if found.verdict(criteria) == :failed { not is_accepted }
 
-  some_history_is_allowed(evidence)
+  some_history_is_allowed(trusted(evidence))
   mkt.some_weight_is_exponential(criteria.constant)
   assessments_hold_for_every_history(
     found,

@@ -102,6 +102,13 @@ test "limits for missing readings aren't trusted once the cabinet has left them"
   expect doubts_about([30, -30]) == []  // Nothing is missing, so they aren't relied on.
 }
 
+test "only contradicted limits, or no readings, let a gap be any temperature" {
+  strict = Criteria { ..criteria, allowance: Allowance { max_seconds: 0, max_gap_seconds: 0 } }
+  expect assess(evidence_of([12.5, none]), strict).excursions.cold.most == 0
+  expect assess(evidence_of([12.500001, none]), strict).excursions.cold.most == 10
+  expect assess(evidence_of([none]), strict).mkt == Band { low: -200, high: 1000 }
+}
+
 // The run lasts 30 seconds, and each reading is given with its time.
 fn is_contradicted(readings: [(Elapsed, Stated)]) -> Bool {
   evidence = Evidence {

@@ -98,6 +98,8 @@ def check_probe(section, plan, length, probe, readings):
     logged = [allowed_at(second, probe, readings) for second in range(length)]
     counted = [band for band in logged if band] + bands_next_to_gaps(logged, probe, readings)
     is_contradicted = None in logged and any(a > gap_high or b < gap_low for a, b in counted)
+    if is_contradicted or not any(logged):
+        gap_low, gap_high = -200, 1000
     bands = [band or (Decimal(gap_low), Decimal(gap_high)) for band in logged]
     coldest, warmest = zip(*bands)
     low, high = plan["storage_celsius"]["low"], plan["storage_celsius"]["high"]

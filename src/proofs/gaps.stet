@@ -158,6 +158,19 @@ proof fn spans_leave_limits(timeline: Timeline, evidence: Evidence) {
   }
 }
 
+// Setting the plan's limits aside only adds histories, and adds none if nothing is missing. So a
+// cabinet that did keep to those limits is still covered.
+pub proof fn trust_loses_no_history(evidence: Evidence, history: [Celsius]) {
+  claim if evidence.allows(history) { trusted(evidence).allows(history) }
+  claim if not has_gap(evidence, 1) and evidence.assuming(any_stated).allows(history) {
+    evidence.allows(history)
+  }
+
+  prove every second in 0..evidence.run_length {
+    evidence.is_missing(second) == is_gap(evidence, second, second + 1)
+  }
+}
+
 // A reason for a retest is given exactly when the evidence bears it out.
 pub proof fn doubts_follow_from_evidence(found: Gaps, evidence: Evidence, allowance: Allowance) {
   require found.describe(evidence)
