@@ -11,6 +11,11 @@ time spent too warm or too cold, over every temperature history that the log all
 | RETEST | 3 | The logs prove neither, or too much of them is missing. |
 | none | 2 | The input can't be used, or the report couldn't be written. |
 
+A history passes if its MKT is in the plan's range, and its time above and below the storage range
+is within the plan's limits. A probe fails only if one of those criteria fails in every history. If
+every history fails, but not all by the same criterion, it needs a retest. `--help` exits with 0, as
+a pass does, but prints no verdict.
+
 ## Running it
 
 Build it, and give it a plan and one or more logs:
@@ -58,7 +63,8 @@ That prints:
 
 With `toward_zero`, a reading's sign tells which side it was rounded from. One that isn't a multiple
 of the resolution was shifted afterward, so it may be from either side. A shift by whole steps can't
-be seen, so if your logger applies one after rounding toward zero, add the resolution to the accuracy.
+be seen, and can make a wrong pass. So if your logger applies one after rounding toward zero, add the
+resolution to the accuracy.
 
 A swing between two readings can't be seen, so add what the cabinet can drift in one interval to the
 accuracy.
@@ -75,9 +81,14 @@ fail on that alone, even if they have more missing time than the plan allows.
 
 **A log** is CSV, like [examples/log.csv](examples/log.csv), with a column `time` and a column of °C
 for each probe that it covers. An empty cell is no reading, so the one before it stands for the rest
-of its interval. Logs may overlap and be in any order, but two different readings of one probe at one
-time are refused. So is a column that isn't in the plan, and a probe that has no column in any log.
-A log has to end with a line break, since otherwise its last cell may have been cut short.
+of its interval. That lets probes with different intervals share a log. But an interval that's
+lengthened for jitter hides some or all of a missed reading, which can make a pass: with readings
+every 600 s, one that's missed counts as 540 s at an interval of 660 s, and as none at 1200 s.
+
+Logs may overlap and be in any order, but two different readings of one probe at one time are
+refused. So is a column that isn't in the plan, and a probe that has no column in any log. A log has
+to end with a line break, though CSV doesn't ask for one, since otherwise its last cell may have been
+cut short.
 
 Times are whole seconds in RFC 3339, with `Z` or an offset. Temperatures are from -200 to 1000 °C,
 with at most six decimal places. Thirty million readings take about 9 seconds and 1 GB.
