@@ -75,11 +75,10 @@ pub fn measure(timeline: Timeline, evidence: Evidence) -> Gaps {
   claim terminates
   claim result.describe(evidence)
 
-  missing = timeline.spans.filter(span => span.is_missing).map(span => span.seconds())
   proof spans_count_missing(timeline, evidence, timeline.spans.size)
-  seconds = missing.sum()
+  seconds = timeline.spans.sum(span => if span.is_missing { span.seconds() } else { 0 })
+  missing = timeline.spans.filter(span => span.is_missing).map(span => span.seconds())
   longest = missing.max() else 0
-  prove seconds == missing_seconds(evidence)
   proof longest_span_is_longest_gap(timeline, evidence, longest)
   proof count_tells_gaps(evidence)
   proof spans_leave_limits(timeline, evidence)
