@@ -98,8 +98,6 @@ fn has_outlier_beyond_edge(timeline: Timeline, evidence: Evidence) -> Bool {
   claim result == leaves_limits_beyond_edge(evidence)
 
   proof readings_are_in_order(evidence)
-  proof span_is_uniform(evidence, timeline.spans[0])
-  proof span_is_uniform(evidence, timeline.spans[timeline.spans.size - 1])
   starts_in_gap = timeline.spans[0].is_missing
   ends_in_gap = timeline.spans[timeline.spans.size - 1].is_missing
   readings = evidence.readings

@@ -125,6 +125,7 @@ pub proof fn assessments_hold_for_every_history(
         and found.excursions.enclose(history, criteria.storage)
     }
   } by {
+    // An allowed history stays within the spans, which is all that the bounds ask of it.
     spans_hold_every_history(trusted(evidence), timeline.spans, history)
     mkt.bounds_hold_every_history(found.mkt, timeline, criteria.constant, history, weight)
   }
@@ -174,7 +175,6 @@ pub proof fn no_gap_passes_next_to_an_outlier(
 
   prove if is_next_to_gap { gaps.borders_gap(evidence, index, second) }
   prove gaps.is_gap(evidence, second, second + 1)
-  prove if found.verdict(criteria) == :passed { not gaps.is_surely_outside(evidence, second) }
 }
 
 // A probe whose readings contradict the limits for missing ones, or cover none of the run, fails
@@ -192,7 +192,6 @@ pub proof fn no_failure_rests_on_unfounded_limits(
 
   claim if found.verdict(criteria) == :failed { not criteria.accept(history, weight) }
 
-  gaps.trust_loses_no_history(evidence, history)
   gaps.count_tells_gaps(evidence)
   assessments_hold_for_every_history(found, evidence, criteria, history, weight)
 }

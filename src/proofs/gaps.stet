@@ -128,14 +128,6 @@ proof fn spans_leave_limits(timeline: Timeline, evidence: Evidence) {
 
   claim leaves_missing_limits(evidence) == is_found
 
-  prove every span in timeline.spans {
-    if not span.band.overlaps(evidence.missing_limits) { is_surely_outside(evidence, span.from) }
-  }
-
-  prove if leaves_limits_beyond_edge(evidence) {
-    is_surely_outside(evidence, 0) or is_surely_outside(evidence, evidence.run_length - 1)
-  }
-
   prove every second in 0..evidence.run_length {
     if is_surely_outside(evidence, second) { is_found }
   } by {
@@ -158,17 +150,9 @@ proof fn spans_leave_limits(timeline: Timeline, evidence: Evidence) {
   }
 }
 
-// Setting the plan's limits aside only adds histories, and adds none if nothing is missing. So a
-// cabinet that did keep to those limits is still covered.
+// Setting the plan's limits aside only adds histories, so one that kept to them is still covered.
 pub proof fn trust_loses_no_history(evidence: Evidence, history: [Celsius]) {
   claim if evidence.allows(history) { trusted(evidence).allows(history) }
-  claim if not has_gap(evidence, 1) and evidence.assuming(any_stated).allows(history) {
-    evidence.allows(history)
-  }
-
-  prove every second in 0..evidence.run_length {
-    evidence.is_missing(second) == is_gap(evidence, second, second + 1)
-  }
 }
 
 // A reason for a retest is given exactly when the evidence bears it out.

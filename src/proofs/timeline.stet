@@ -44,8 +44,9 @@ spec fn Evidence.face_value_at(self, second: Int) -> Celsius {
 pub proof fn some_history_is_allowed(evidence: Evidence) {
   claim evidence.allows(evidence.face_value())
 
-  // Only one reading stands at a time, so the history agrees with whichever does.
   history = evidence.face_value()
+
+  // Only one reading stands at a time, so the history agrees with whichever does.
   prove every second in 0..evidence.run_length {
     every index, reading in evidence.readings {
       if evidence.stands(index, second) { history[second] == reading.shown }
