@@ -121,7 +121,7 @@ proved for all inputs.
 - A probe never passes with a gap next to one of its own readings that's surely outside
   `missing.celsius`.
 - A probe whose readings contradict `missing.celsius`, or cover none of the run, fails only if it
-  would with any temperatures from -200 to 1000 °C in its gaps.
+  fails at every temperature from -200 to 1000 °C that its gaps could have had.
 
 **From the logs to the report** (src/logs.stet, src/main.stet, src/report.stet)
 
