@@ -1,5 +1,11 @@
 # Notes
 
+## Open questions
+
+- Does `missing.celsius` hold outside the run, between its edge and a reading that counts for
+  `max_celsius_per_minute`? Here it doesn't: only the run's own seconds can be missing, as in the
+  report's Missing row. That assumes less of the cabinet, whose door may be open before or after.
+
 ## Rules that must always hold
 
 1. A run passes only if every temperature history that the logs allow would pass, at every probe.
@@ -12,15 +18,22 @@
 7. A probe never passes with a gap next to one of its own readings that's surely outside
    `missing.celsius`.
 8. A probe whose readings contradict `missing.celsius`, or don't cover any of the run, fails only if
-   it fails at every temperature that its gaps could have had.
+   it fails at every temperature that its gaps could have had. Where its `max_celsius_per_minute` is
+   used, that still holds in the gaps.
+9. Where a probe's `max_celsius_per_minute` is used, the histories in 1 to 3 are all those that keep
+   to it and fit the readings and the gaps' limits, however they swing between readings.
+10. A `max_celsius_per_minute` that a probe's own readings contradict never lets it pass, and never
+    makes it fail.
+11. A probe without `max_celsius_per_minute` is judged and reported as if there were no such field.
 
 ## Other rules
 
 - A run includes its first second and not the second at which it ends.
-- A reading from before the run counts for as much of its interval as falls in the run.
+- A reading from before the run covers as much of its interval as falls in the run.
 - A reading that comes late leaves missing seconds. To allow for jitter, lengthen the interval.
 - A reading needn't be a multiple of its probe's resolution, since calibration may have shifted it.
 - Logs are checked in full, so a bad cell or a conflict is refused even if it's outside the run.
 - A leap second is read as the second after it, so it isn't counted in the run's length.
 - A sure failure outranks a retest, for a probe and for the run.
-- One plan's limits apply to all of its probes.
+- One plan's limits apply to all of its probes, except `max_celsius_per_minute`.
+- An optional field that's `null` counts as left out.
