@@ -15,6 +15,9 @@ pub data Band { low: Celsius, high: Celsius } where low <= high
 // Every temperature that can be stated.
 pub const any_stated = Band { low: -200, high: 1000 }
 
+// Every temperature that the cabinet may have had.
+pub const any_celsius = Band { low: -250, high: 1050 }
+
 pub fn Band.has(self, temperature: Degrees) -> Bool { @low <= temperature <= @high }
 
 pub fn Band.contains(self, other: Band) -> Bool {

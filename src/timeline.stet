@@ -1,6 +1,7 @@
 // Cuts a run into spans of time, each with the temperatures that a probe's log allows during it.
 part proofs/timeline
 
+import ./change { ChangeLimit }
 import ./probe { Probe }
 import ./temperature { Band, Celsius, Degrees, Stated, any_stated }
 
@@ -22,6 +23,7 @@ pub data Evidence {
   interval: Length,      // The longest that one reading can stand for.
   missing_limits: Band,  // The temperatures that are assumed when no reading stands.
   readings: List<Reading>,
+  change_limit: ChangeLimit? = none,
 }
   where any_stated.contains(missing_limits),
     every i in 1..readings.size { readings[i - 1].at < readings[i].at }
@@ -80,7 +82,6 @@ pub spec fn are_gaps_whole(spans: [Span]) -> Bool {
 pub type Timeline { pub readonly length: Length, pub readonly spans: List<Span> }
   claim tiles(@spans, @length)
   claim @spans.sum(span => span.seconds()) == @length
-  claim are_gaps_whole(@spans)
 
 pub spec fn stays_within(history: [Celsius], spans: [Span]) -> Bool {
   every span in spans {
@@ -104,7 +105,9 @@ pub spec fn Evidence.supports(self, span: Span) -> Bool {
 }
 
 pub spec fn Timeline.is_of(self, evidence: Evidence) -> Bool {
-  @length == evidence.run_length and every span in @spans { evidence.supports(span) }
+  @length == evidence.run_length
+    and are_gaps_whole(@spans)
+    and every span in @spans { evidence.supports(span) }
 }
 
 pub fn Timeline.of(evidence: Evidence) -> Timeline {
@@ -151,6 +154,19 @@ pub fn Timeline.widen_gaps(edit self) {
   for edit span in @spans {
     if span.is_missing { span.band = any_stated }
   }
+}
+
+// Returns the same run with a span for each second, whose band is given by `band_at`.
+pub fn Timeline.by_second(self, band_at: pure fn(Seconds) -> Band) -> Timeline {
+  var spans = List<Span>()
+  spans.reserve(@length)
+  for span in @spans {
+    for second in span.from..span.to {
+      spans.push(Span { ..span, from: second, to: second + 1, band: band_at(second) })
+    }
+  }
+
+  Timeline { length: @length, spans }
 }
 
 fn Evidence.gap(self, from: Seconds, to: Seconds) -> Span {
