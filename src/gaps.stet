@@ -1,6 +1,7 @@
 // Decides whether a log is complete enough for its bounds to count as a pass.
 part proofs/gaps
 
+import ./envelope
 import ./temperature { Celsius, any_stated }
 import ./timeline { Evidence, Reading, Seconds, Span, Timeline, end_of, one_reading_stands }
 
@@ -11,7 +12,7 @@ pub data Gaps {
   seconds: Seconds,
   longest: Seconds,
   is_whole_run: Bool,
-  // A reading proves that the cabinet left the limits that the gaps are assumed to stay within.
+  // The readings prove that the cabinet left the limits that the gaps are assumed to stay within.
   are_limits_contradicted: Bool,
 }
 
@@ -88,7 +89,8 @@ pub fn measure(timeline: Timeline, evidence: Evidence) -> Gaps {
     is_whole_run: seconds == timeline.length,
     are_limits_contradicted: seconds > 0
       and (timeline.spans.any(span => not span.band.overlaps(evidence.missing_limits))
-        or has_outlier_beyond_edge(timeline, evidence)),
+        or has_outlier_beyond_edge(timeline, evidence)
+        or envelope.are_gaps_out_of_reach(timeline, evidence)),
   }
 }
 

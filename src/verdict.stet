@@ -1,9 +1,12 @@
 // Decides what one probe's evidence proves, and what that means for the run.
+import ./envelope
 import ./excursions { Excursions, SecondsRange, cold_seconds, warm_seconds }
 import ./gaps { Allowance, Doubt, Gaps, has_gap, leaves_missing_limits, missing_seconds, trusted }
 import ./mkt
 import ./temperature { Band, Celsius }
-import ./timeline { Evidence, Seconds, Timeline, some_history_is_allowed, spans_hold_every_history }
+import ./timeline {
+  Elapsed, Evidence, Seconds, Timeline, some_history_is_allowed, spans_hold_every_history,
+}
 
 pub type Verdict = passed | retest | failed
 
@@ -23,7 +26,12 @@ pub spec fn Criteria.accept(self, history: [Celsius], weight: fn(Celsius) -> Int
     and cold_seconds(history, @storage) <= @max_cold_seconds
 }
 
-pub data Assessment { mkt: Band, excursions: Excursions, gaps: Gaps }
+pub data Assessment {
+  mkt: Band,
+  excursions: Excursions,
+  gaps: Gaps,
+  too_fast_at: Elapsed?,  // When the readings first contradict the probe's limit on change.
+}
 
 pub fn assess(evidence: Evidence, criteria: Criteria) -> Assessment {
   claim never panics
@@ -35,10 +43,17 @@ pub fn assess(evidence: Evidence, criteria: Criteria) -> Assessment {
   var timeline = Timeline.of(evidence)
   measured = gaps.measure(timeline, evidence)
   if measured.is_whole_run or measured.are_limits_contradicted { timeline.widen_gaps() }
+
+  too_fast_at = envelope.first_too_fast(evidence)
+  if evidence.change_limit is some(limit) and too_fast_at is none and not measured.is_whole_run {
+    timeline = envelope.narrowed(timeline, evidence, limit)
+  }
+
   Assessment {
     mkt: mkt.bounds(timeline, criteria.constant),
     excursions: excursions.tally(timeline, criteria.storage),
     gaps: measured,
+    too_fast_at,
   }
 }
 
@@ -69,12 +84,18 @@ pub fn Assessment.gaps_verdict(self, criteria: Criteria) -> Verdict {
   if @gaps.doubts(criteria.allowance).is_empty() { :passed } else { :retest }
 }
 
+// Readings that change too fast show that the plan or the probe is wrong, and not the cabinet.
+pub fn Assessment.change_verdict(self) -> Verdict {
+  if @too_fast_at is none { :passed } else { :retest }
+}
+
 pub fn Assessment.verdict(self, criteria: Criteria) -> Verdict {
   worst([
     @mkt_verdict(criteria),
     @warm_verdict(criteria),
     @cold_verdict(criteria),
     @gaps_verdict(criteria),
+    @change_verdict(),
   ])
 }
 

@@ -1,3 +1,4 @@
+import ./change { ChangeLimit }
 import ./probe { Probe }
 import ./temperature { Stated }
 import ./timeline { Elapsed, Reading }
@@ -134,4 +135,46 @@ test "other readings outside the run don't count" {
   expect not is_contradicted([(-99, 25), (-98, 5), (98, 5), (99, 25)])
   expect not is_contradicted([(-1, 25), (0, 5), (99, 5)])
   expect not is_contradicted([(-99, 5), (20, 5), (30, 25)])
+}
+
+// It rises or falls by up to 0.1 °C a second, which is 1 °C from one reading to the next.
+const gentle = ChangeLimit { rise: 6, fall: 6 }
+
+fn assess_limited(readings: [Stated?], change_limit: ChangeLimit = gentle) -> Assessment {
+  assess(Evidence { ..evidence_of(readings), change_limit }, criteria)
+}
+
+test "a limit on change lets a short gap pass" {
+  expect verdict_of([6, 6, none, 6]) == :retest
+  expect assess_limited([6, 6, none, 6], ChangeLimit { rise: 3, fall: 3 }).verdict(criteria)
+    == :passed
+}
+
+test "a limit on change counts the swings between readings" {
+  expect verdict_of([5, 5, 5]) == :passed
+  expect assess_limited([5, 5, 5], ChangeLimit { rise: 60, fall: 60 }).verdict(criteria) == :retest
+}
+
+test "a contradicted limit changes nothing, except that the probe can't pass" (
+  others: List<Stated?>,
+) {
+  readings: List<Stated?> = [4, 6.000001] + others
+  found = assess_limited(readings)
+  expect found == Assessment { ..assess(evidence_of(readings), criteria), too_fast_at: 10 }
+  expect found.verdict(criteria) == if verdict_of(readings) == :failed { :failed } else { :retest }
+}
+
+test "a limit isn't used if no reading covers any of the run" {
+  evidence = Evidence { ..evidence_of([none]), readings: [Reading { at: 10, shown: 5 }] }
+  expect assess(Evidence { ..evidence, change_limit: gentle }, criteria)
+    == assess(evidence, criteria)
+}
+
+test "a gap whose limits are contradicted keeps to the limit on change, and to -200 to 1000 °C" {
+  expect assess_limited([13, none]).excursions.warm == SecondsRange { least: 20, most: 20 }
+
+  // The reading allows up to 1000.5 °C, which has to be down to 1000 when the gap begins.
+  evidence = Evidence { ..evidence_of([1000, none]), change_limit: gentle }
+  oven = Criteria { ..criteria, storage: Band { low: -200, high: 1000 } }
+  expect assess(evidence, oven).excursions.warm == SecondsRange { least: 0, most: 10 }
 }
