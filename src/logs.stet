@@ -227,7 +227,7 @@ pub fn Logs.readings(self, plan: Plan, name: Str) -> List<Reading> fails Invalid
 }
 
 fn conflict(plan: Plan, name: Str, first: Reading, second: Reading) -> Invalid {
-  instant = time.Timestamp.of(plan.start.moment() + Duration.from_seconds(first.at))
+  instant = plan.time_at(first.at)
   shown = [first, second].map(reading => reading.shown.text().without_trailing_zeros())
   Invalid {
     message: "the probe {json.quote(name)} reads both {shown[0]} and {shown[1]} at {instant}",

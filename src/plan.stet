@@ -1,6 +1,7 @@
 // Reads the engineers' plan: when the run was, what passes, and what each probe can tell.
 import json { Json }
 import time
+import ./change { ChangeLimit }
 import ./gaps { Allowance }
 import ./mkt
 import ./probe { Probe, Rounding, Tolerance }
@@ -10,6 +11,9 @@ import ./verdict { Criteria }
 
 // The name of a log's column of timestamps.
 pub const time_column = "time"
+
+// A probe with a limit on change is bounded second by second, for 100 days at most.
+const max_limited_run_seconds = 100 * 24 * 60 * 60
 
 // A time with an offset from UTC, to the second.
 pub type Instant = time.Timestamp where it.to_parts().1 == 0, "must be a whole second"
@@ -24,7 +28,11 @@ pub data Plan {
   max_cold_seconds: Seconds,
   missing: Missing,
   probes: Probes,
-} where start < end, "the run must end after it starts"
+}
+  where start < end, "the run must end after it starts",
+    end.to_parts().0 - start.to_parts().0 <= max_limited_run_seconds
+      or probes.all(probe => probe.max_celsius_per_minute is none),
+    "a run may last 100 days at most if a probe has max_celsius_per_minute"
 
 pub data Limits { low: Stated, high: Stated } where low <= high, "low must not be above high"
 
@@ -36,6 +44,7 @@ pub data PlannedProbe {
   resolution_celsius: Tolerance,
   rounding: Rounding,
   interval_seconds: Length,
+  max_celsius_per_minute: ChangeLimit? = none,
 }
 
 pub type ProbeName = Text
@@ -69,6 +78,10 @@ pub fn Plan.elapsed(self, instant: Instant) -> Elapsed {
   instant.to_parts().0 - @start.to_parts().0
 }
 
+pub fn Plan.time_at(self, elapsed: Elapsed) -> time.Timestamp {
+  time.Timestamp.of(@start.moment() + Duration.from_seconds(elapsed))
+}
+
 pub fn Plan.run_length(self) -> Length { @elapsed(@end) }
 
 pub fn Plan.criteria(self) -> Criteria {
@@ -85,13 +98,14 @@ pub fn Plan.criteria(self) -> Criteria {
   }
 }
 
-// Whether the evidence has this run's length and limits, and this probe's own errors and interval.
+// Whether the evidence has this run's length and limits, and this probe's own settings.
 pub spec fn Plan.is_setup_of(self, planned: PlannedProbe, evidence: Evidence) -> Bool {
   evidence.run_length == @end.to_parts().0 - @start.to_parts().0
     and evidence.probe.accuracy == planned.accuracy_celsius
     and evidence.probe.resolution == planned.resolution_celsius
     and evidence.probe.rounding == planned.rounding
     and evidence.interval == planned.interval_seconds
+    and evidence.change_limit == planned.max_celsius_per_minute
     and @missing.celsius.are(evidence.missing_limits)
 }
 
@@ -111,6 +125,7 @@ pub fn Plan.evidence(self, planned: PlannedProbe, take readings: List<Reading>) 
     interval: planned.interval_seconds,
     missing_limits: @missing.celsius.band(),
     readings,
+    change_limit: planned.max_celsius_per_minute,
   }
 }
 

@@ -61,3 +61,41 @@ test "the constant is from 1000 to 50000, and a refusal says what unit it's in" 
       + "and must have at most 6 digits after the point"
   expect refusal(`"mkt_constant_kelvin": 10000,`, "") == `"mkt_constant_kelvin": is needed`
 }
+
+fn with_change_limit(limit: Str) -> List<u8> {
+  example_bytes.replace(`"down"`, "\"down\", \"max_celsius_per_minute\": {limit}")
+}
+
+fn change_limit_refusal(limit: Str, end: Str = "2027-01-04T10:00:00Z") -> Text {
+  _ = parse(with_change_limit(limit).replace("2027-01-04T10:00:00Z", end)) catch e { return "{e}" }
+  "accepted"
+}
+
+test "a limit on change reaches only its own probe" {
+  plan = parse(with_change_limit(`{ "rise": 100, "fall": 0.000001 }`))
+  expect plan.evidence(plan.probes[0], []).change_limit is none
+  expect plan.evidence(plan.probes[1], []).change_limit == ChangeLimit { rise: 100, fall: 0.000001 }
+}
+
+test "a limit on change that makes no sense is refused by name" {
+  limit = each(
+    `{ "rise": 0.6 }`,
+    `{ "fall": 0.3 }`,
+    `{ "rise": 0, "fall": 0.3 }`,
+    `{ "rise": 0.6, "fall": -0.3 }`,
+    `{ "rise": 100.000001, "fall": 0.3 }`,
+    `{ "rise": 0.6, "fall": 0.3000001 }`,
+    `{ "rise": 0.6, "fall": null }`,
+    `{ "rise": 1e30, "fall": 0.3 }`,
+    `{ "rise": 0.6, "fall": 0.3, "drift": 1 }`,
+    "0.6",
+  )
+  expect change_limit_refusal(limit).starts_with(`"probes[1].max_celsius_per_minute`)
+}
+
+test "a run with a limit on change lasts 100 days at most" {
+  limit = `{ "rise": 0.6, "fall": 0.3 }`
+  expect change_limit_refusal(limit, "2027-04-14T08:00:00Z") == "accepted"
+  expect change_limit_refusal(limit, "2027-04-14T08:00:01Z")
+    == "a run may last 100 days at most if a probe has max_celsius_per_minute"
+}

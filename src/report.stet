@@ -1,9 +1,10 @@
 // Writes a run's outcome for people to read. Bounds are printed in full, exactly as they're judged.
 import printf
 import unicode
+import ./change { ChangeLimit }
 import ./excursions { SecondsRange }
 import ./gaps { Allowance, Doubt }
-import ./plan { Plan }
+import ./plan { Plan, PlannedProbe }
 import ./run { Outcome }
 import ./temperature { Band }
 import ./verdict { Assessment, Criteria, Verdict }
@@ -32,7 +33,7 @@ pub fn write(plan: Plan, outcome: Outcome) -> Text {
 
   var sections = List<Text>()
   for index, found in outcome.assessments {
-    sections.push(probe_section(plan.probes[index].name, found, plan.criteria()))
+    sections.push(probe_section(plan, plan.probes[index], found))
   }
 
   heading(plan) + sections.join("\n") + "\nRun: {word(outcome.verdict)}\n"
@@ -42,7 +43,7 @@ spec fn are_sections(sections: [Text], plan: Plan, outcome: Outcome) -> Bool {
   sections.size == plan.probes.size
     and sections.size == outcome.assessments.size
     and every index, section in sections {
-      section == probe_section(plan.probes[index].name, outcome.assessments[index], plan.criteria())
+      section == probe_section(plan, plan.probes[index], outcome.assessments[index])
     }
 }
 
@@ -51,13 +52,14 @@ fn heading(plan: Plan) -> Text {
   "Run from {plan.start} to {plan.end}, {plan.run_length()} s, MKT constant {constant} K\n\n"
 }
 
-fn probe_section(name: Str, found: Assessment, criteria: Criteria) -> Text {
+fn probe_section(plan: Plan, probe: PlannedProbe, found: Assessment) -> Text {
   claim result.starts_with(
-    "Probe {printf.replace_control_chars(name)}: {word(found.verdict(criteria))}\n"
+    "Probe {printf.replace_control_chars(probe.name)}: {word(found.verdict(plan.criteria()))}\n"
   )
 
+  criteria = plan.criteria()
   counts = found.excursions
-  checks: List<List<Text>> = [
+  var checks: List<List<Text>> = [
     [
       "Mean kinetic temperature",
       "{found.mkt.low} to {found.mkt.high} °C",
@@ -84,12 +86,25 @@ fn probe_section(name: Str, found: Assessment, criteria: Criteria) -> Text {
     ],
   ]
 
-  var text = "Probe {printf.replace_control_chars(name)}: {word(found.verdict(criteria))}\n"
+  if probe.max_celsius_per_minute is some(limit) { checks.push(change_row(plan, limit, found)) }
+
+  var text = "Probe {printf.replace_control_chars(probe.name)}: {word(found.verdict(criteria))}\n"
   for line in unicode.format_table(checks, []).lines() { text.add("  {line}\n") }
   text.add("  Seconds against {limits_text(criteria.storage)}: ")
   text.add("{counts.inside} inside, {counts.outside} outside, {counts.uncertain} uncertain\n")
   for doubt in found.gaps.doubts(criteria.allowance) { text.add("  {explain(doubt)}\n") }
   text
+}
+
+fn change_row(plan: Plan, limit: ChangeLimit, found: Assessment) -> List<Text> {
+  rise = limit.rise.text().without_trailing_zeros()
+  fall = limit.fall.text().without_trailing_zeros()
+  [
+    "Change per minute",
+    if found.too_fast_at is some(at) { "too fast at {plan.time_at(at)}" } else { "none too fast" },
+    "allowed rise {rise}, fall {fall} °C",
+    word(found.change_verdict()),
+  ]
 }
 
 fn seconds_text(seconds: SecondsRange) -> Text { "{seconds.least} to {seconds.most} s" }
