@@ -12,7 +12,7 @@ import re
 import subprocess
 from collections import Counter
 from datetime import datetime, timedelta, timezone
-from decimal import Decimal, getcontext
+from decimal import ROUND_CEILING, Decimal, getcontext
 
 getcontext().prec = 50
 KELVIN = Decimal("273.15")
@@ -26,6 +26,9 @@ DOUBTS = [
     "A gap is longer than the plan allows.",
     "A reading is outside the limits for missing readings, so a gap may be too.",
 ]
+
+# How often each way of treating a limit on change has come up.
+limit_cases = Counter()
 
 
 def timestamp(second, offset_hours=0):
@@ -77,6 +80,39 @@ def bands_next_to_gaps(logged, probe, readings):
     return [allowed_at(at, probe, readings) for at in times - {None}]
 
 
+def counted_bands(length, probe, readings):
+    """The time and band of each reading that counts for a limit on change, in order."""
+    first = max((at for at in readings if at <= 0), default=0)
+    last = min((at for at in readings if at >= length), default=length)
+    return [(at, allowed_at(at, probe, readings)) for at in sorted(readings) if first <= at <= last]
+
+
+@functools.cache
+def per_second(rate):
+    return (exact(rate) / 60).quantize(Decimal("0.000001"), ROUND_CEILING)
+
+
+def reachable_at(second, known, limit):
+    """What every known band leaves possible at one second. If nothing, the ends have crossed."""
+    rise, fall = per_second(limit["rise"]), per_second(limit["fall"])
+    lowest, highest = Decimal(-250), Decimal(1050)
+    for at, (low, high) in known:
+        down, up = (fall, rise) if at < second else (rise, fall)
+        lowest = max(lowest, low - down * abs(second - at))
+        highest = min(highest, high + up * abs(second - at))
+    return lowest, highest
+
+
+def first_unreachable(known, limit):
+    """The time of the first known band that can't be reached from those before it, or None."""
+    known = sorted(known)
+    for count, (at, _) in enumerate(known, start=1):
+        low, high = reachable_at(at, known[:count], limit)
+        if low > high:
+            return at
+    return None
+
+
 def worst(verdicts):
     return next(word for word in ("FAIL", "RETEST", "PASS") if word in verdicts)
 
@@ -98,9 +134,25 @@ def check_probe(section, plan, length, probe, readings):
     logged = [allowed_at(second, probe, readings) for second in range(length)]
     counted = [band for band in logged if band] + bands_next_to_gaps(logged, probe, readings)
     is_contradicted = None in logged and any(a > gap_high or b < gap_low for a, b in counted)
+
+    change_limit = probe.get("max_celsius_per_minute")
+    known = counted_bands(length, probe, readings)
+    gap_seconds = [second for second, band in enumerate(logged) if band is None]
+    too_fast_at = first_unreachable(known, change_limit) if change_limit else None
+    is_limit_used = change_limit and too_fast_at is None and any(logged)
+    if is_limit_used and not is_contradicted:
+        assumed = [(second, (gap_low, gap_high)) for second in gap_seconds]
+        is_contradicted = first_unreachable(known + assumed, change_limit) is not None
+        limit_cases["gaps out of reach" if is_contradicted else "gaps within reach"] += 1
+    elif change_limit:
+        limit_cases["gaps contradicted" if is_limit_used else "not used"] += 1
+
     if is_contradicted or not any(logged):
         gap_low, gap_high = -200, 1000
     bands = [band or (Decimal(gap_low), Decimal(gap_high)) for band in logged]
+    if is_limit_used:
+        known += [(second, bands[second]) for second in gap_seconds]
+        bands = [reachable_at(second, known, change_limit) for second in range(length)]
     coldest, warmest = zip(*bands)
     low, high = plan["storage_celsius"]["low"], plan["storage_celsius"]["high"]
 
@@ -137,6 +189,15 @@ def check_probe(section, plan, length, probe, readings):
         allowed += f", gap {missing['max_gap_seconds']} s"
     verdict = "RETEST" if doubts else "PASS"
     checks.append(["Missing", f"{total} s, longest gap {longest} s", allowed, verdict])
+
+    if change_limit:
+        rise, fall = exact(change_limit["rise"]), exact(change_limit["fall"])
+        allowed = f"allowed rise {rise:f}, fall {fall:f} °C"
+        if too_fast_at is None:
+            checks.append(["Change per minute", "none too fast", allowed, "PASS"])
+        else:
+            time = timestamp(too_fast_at).replace("+00:00", "Z")
+            checks.append(["Change per minute", f"too fast at {time}", allowed, "RETEST"])
 
     inside = sum(low <= a and b <= high for a, b in bands)
     outside = sum(b < low or a > high for a, b in bands)
@@ -199,19 +260,44 @@ def write_logs(rng, logs):
     return [f"{number}.csv" for number in range(len(tables))]
 
 
-def check_run(seed):
+def add_change_limit(rng, plan, length, probe, readings):
+    """Gives the probe a limit, and returns readings that drift about as fast as that allows."""
+    rise, fall = rng.choices([0.000001, 0.5, 2, 6, 10.000001, 100], k=2)
+    probe["max_celsius_per_minute"] = {"rise": rise, "fall": fall}
+    gap_limits = plan["missing"]["celsius"]
+    times = sorted(rng.sample(list(readings), rng.randint(0, len(readings))))
+    level = rng.uniform(gap_limits["low"] - 2, gap_limits["high"] + 2)
+    pace = rng.choice([0, 0.3, 1, 2])
+    drifting = {}
+    for earlier, at in zip(times[:1] + times, times):
+        level += rng.uniform(-1, 1) * min(rise, fall) * pace * (at - earlier) / 60
+        drifting[at] = round(exact(max(level, -200)), 1)
+
+    # One reading near the end, and one after it that's as far away as the limit allows, often leave
+    # the gap before them out of reach.
+    if rng.random() < 0.2:
+        edge, rate = rng.choice([(gap_limits["high"], rise), (gap_limits["low"], -fall)])
+        near = edge + exact(probe["accuracy_celsius"]).copy_sign(exact(rate))
+        far = near + (near - edge) * 2 + round(exact(rate) / 6, 6)
+        drifting = {length - 1: near, length + 9: far}
+    return drifting
+
+
+def check_run(seed, has_change_limits=False):
     rng = random.Random(seed)
     length, center = rng.randint(1, 120), rng.choice([5, 5, 0, -20, -80])
     plan = random_plan(rng, length, center)
-    with open("plan.json", "w") as file:
-        json.dump(plan, file)
-
     logs = {}
     for probe in plan["probes"]:
         times = rng.sample(range(-20, length + 20), rng.randint(0, 40))
         spread = rng.randint(0, 8)
         readings = {at: center + Decimal(rng.randint(-spread, spread)) / 2 for at in times}
+        if has_change_limits and rng.random() < 0.8:
+            readings = add_change_limit(rng, plan, length, probe, readings)
         logs[probe["name"]] = readings
+
+    with open("plan.json", "w") as file:
+        json.dump(plan, file)
 
     command = [os.environ["PROGRAM"], "plan.json", *write_logs(rng, logs)]
     result = subprocess.run(command, capture_output=True, encoding="utf-8")
@@ -234,3 +320,8 @@ def check_run(seed):
 seen = Counter(outcome for seed in range(1000) for outcome in check_run(seed))
 assert all(seen[outcome] >= 50 for outcome in [*EXIT_CODES, *DOUBTS]), f"too alike: {seen}"
 print(seen)
+
+seen = Counter(outcome for seed in range(1000) for outcome in check_run(seed, has_change_limits=True))
+assert all(seen[outcome] >= 50 for outcome in [*EXIT_CODES, *DOUBTS]), f"too alike: {seen}"
+assert len(limit_cases) == 4 and min(limit_cases.values()) >= 50, f"too alike: {limit_cases}"
+print(seen, limit_cases)
