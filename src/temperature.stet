@@ -31,3 +31,7 @@ pub fn Band.overlaps(self, other: Band) -> Bool {
 
   @low <= other.high and other.low <= @high
 }
+
+pub spec fn Band.nearest(self, temperature: Celsius) -> Celsius {
+  min(max(temperature, @low), @high)
+}
