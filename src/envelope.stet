@@ -1,44 +1,104 @@
 // Finds the coldest and warmest that each second can be, for a probe with a limit on how fast its
 // temperature changes. Such a probe's readings tell the temperature at their own seconds only.
-import ./change { ChangeLimit }
+part proofs/envelope
+
+import ./change { ChangeLimit, Course }
 import ./reach { Point }
-import ./temperature { any_celsius }
-import ./timeline { Elapsed, Evidence, Reading, Timeline }
+import ./temperature { any_celsius, any_stated }
+import ./timeline {
+  Elapsed, Evidence, Reading, Timeline, end_of, readings_are_in_order, span_is_uniform,
+}
+
+pub spec fn contradicts_change_limit(evidence: Evidence) -> Bool {
+  evidence.change_limit is not none and not any course: Course { evidence.readings_admit(course) }
+}
+
+pub spec fn has_course(evidence: Evidence) -> Bool {
+  any course: Course { evidence.admits(course) }
+}
+
+// Whether the readings keep to the limit, but can't if the gaps keep to their own limits too.
+pub spec fn has_gaps_out_of_reach(evidence: Evidence) -> Bool {
+  evidence.change_limit is not none
+    and not contradicts_change_limit(evidence)
+    and not has_course(evidence)
+}
+
+pub spec fn holds_every_course(timeline: Timeline, evidence: Evidence) -> Bool {
+  timeline.length == evidence.run_length and every course: Course {
+    if evidence.admits(course) {
+      every span in timeline.spans {
+        span.to == span.from + 1 and span.band.has(course.at(span.from))
+      }
+    }
+  }
+}
 
 // Returns the time of the first reading that counts and can't be reached from those before it.
 pub fn first_too_fast(evidence: Evidence) -> Elapsed? {
+  claim never panics
+  claim terminates
+  claim (result is not none) == contradicts_change_limit(evidence)
+
   limit = try evidence.change_limit
   var points = reading_points(evidence)
   index = try reach.narrow_forward(edit points, limit)
   points[index].at
 }
 
-// Whether the readings keep to the limit, but can't if the gaps keep to their own limits too.
 pub fn are_gaps_out_of_reach(timeline: Timeline, evidence: Evidence) -> Bool {
+  proved require timeline.is_of(evidence)
+  claim never panics
+  claim terminates
+  claim result == has_gaps_out_of_reach(evidence)
+
   limit = evidence.change_limit else return false
   if first_too_fast(evidence) is not none { return false }
   var points = second_points(timeline, evidence)
   reach.narrow_forward(edit points, limit) is not none
 }
 
-// Returns a timeline with a span for each second. The readings and gaps have to be within reach.
+// Returns a timeline with a span for each second.
 pub fn narrowed(timeline: Timeline, evidence: Evidence, limit: ChangeLimit) -> Timeline {
+  proved require timeline.is_of(evidence), evidence.change_limit == limit, has_course(evidence)
+  claim never panics
+  claim terminates
+  claim holds_every_course(result, evidence)
+
   var points = second_points(timeline, evidence)
   if reach.narrow_forward(edit points, limit) is not none { panic("some history fits") }
   reach.narrow_backward(edit points, limit)
   timeline.by_second(second => points[second + 1].band)
 }
 
-// The readings that count go from the last at or before the run's start to the first at or after
-// its end, or as far as there are any.
+// Returns a point for each reading that counts.
 fn reading_points(evidence: Evidence) -> List<Point> {
+  claim never panics
+  claim terminates
+  claim every later, point in result {
+    every earlier in 0..later { result[earlier].at < point.at }
+  }
+
+  claim every index, point in result {
+    (index == 0 or point.at > 0) and (index == result.size - 1 or point.at < evidence.run_length)
+  }
+
+  claim every point in result { not evidence.is_missing(point.at) }
+  claim every course: Course {
+    reach.goes_through(course, result) == evidence.agrees_with(course)
+  }
+
+  proof readings_are_in_order(evidence)
   readings = evidence.readings
   first = max(readings.partition_point(reading => reading.at <= 0) - 1, 0)
   end = min(
     readings.partition_point(reading => reading.at < evidence.run_length) + 1,
     readings.size,
   )
-  readings[first..end].map(reading => point_of(evidence, reading))
+  prove every index, reading in readings { evidence.counts(reading) == (first <= index < end) }
+  points = readings[first..end].map(reading => point_of(evidence, reading))
+  prove every index in first..end { points[index - first] == point_of(evidence, readings[index]) }
+  points
 }
 
 fn point_of(evidence: Evidence, reading: Reading) -> Point {
@@ -48,14 +108,49 @@ fn point_of(evidence: Evidence, reading: Reading) -> Point {
 // Returns a point for each second of the run, with one before them and one after. Those two hold
 // the readings that count from outside the run, if there are any.
 fn second_points(timeline: Timeline, evidence: Evidence) -> List<Point> {
+  proved require timeline.is_of(evidence)
+  claim never panics
+  claim terminates
+  claim are_by_second(result, timeline.length), reach.are_in_order(result)
+  claim every course: Course {
+    reach.goes_through(course, result)
+      == (evidence.agrees_with(course) and evidence.gaps_admit(course))
+  }
+
+  var points = gap_points(timeline, evidence)
+  spec gaps = points
+  counted = reading_points(evidence)
+  for count, point in counted {
+    invariant are_by_second(points, timeline.length)
+    invariant are_placed(points, gaps, counted, count)
+
+    points[point.at.clamp(-1, timeline.length) + 1] = point
+  }
+
+  proof placing_loses_nothing(evidence, points, gaps, counted)
+  points
+}
+
+// The same points, with only what's assumed of the gaps.
+fn gap_points(timeline: Timeline, evidence: Evidence) -> List<Point> {
+  proved require timeline.is_of(evidence)
+  claim never panics
+  claim terminates
+  claim have_gaps_before(result, evidence, evidence.run_length)
+
   var points =
     List.filled_by(timeline.length + 2, index => Point { at: index - 1, band: any_celsius })
-  for span in timeline.spans {
-    if span.is_missing {
-      for second in span.from..span.to { points[second + 1].band = span.band }
+  for index, span in timeline.spans {
+    invariant have_gaps_before(points, evidence, end_of(timeline.spans, index))
+
+    proof span_is_uniform(evidence, span)
+    if not span.is_missing { continue }
+    for second in span.from..span.to {
+      invariant have_gaps_before(points, evidence, second)
+
+      points[second + 1].band = span.band
     }
   }
 
-  for point in reading_points(evidence) { points[point.at.clamp(-1, timeline.length) + 1] = point }
   points
 }

@@ -3,7 +3,10 @@ part proofs/gaps
 
 import ./envelope
 import ./temperature { Celsius, any_stated }
-import ./timeline { Evidence, Reading, Seconds, Span, Timeline, end_of, one_reading_stands }
+import ./timeline {
+  Evidence, Reading, Seconds, Span, Timeline, end_of, one_reading_stands, readings_are_in_order,
+  span_is_uniform,
+}
 
 // How much may be missing. An amount that's none has no limit.
 pub data Allowance { max_seconds: Seconds? = none, max_gap_seconds: Seconds? = none }

@@ -1,7 +1,7 @@
 // Cuts a run into spans of time, each with the temperatures that a probe's log allows during it.
 part proofs/timeline
 
-import ./change { ChangeLimit }
+import ./change { ChangeLimit, Course }
 import ./probe { Probe }
 import ./temperature { Band, Celsius, Degrees, Stated, any_stated }
 
@@ -37,6 +37,36 @@ pub spec fn Evidence.stands(self, index: Int, second: Int) -> Bool {
 
 pub spec fn Evidence.is_missing(self, second: Int) -> Bool {
   every index in 0..@readings.size { not @stands(index, second) }
+}
+
+// For a limit on change, the readings that count go from the last at or before the run's start to
+// the first at or after its end, or as far as there are any.
+pub spec fn Evidence.counts(self, reading: Reading) -> Bool {
+  every other in @readings {
+    not (reading.at < other.at <= 0) and not (@run_length <= other.at < reading.at)
+  }
+}
+
+// Whether a course keeps to the limit on change, and agrees with each reading that counts at that
+// reading's own second.
+pub spec fn Evidence.readings_admit(self, course: Course) -> Bool {
+  (if @change_limit is some(limit) { course.keeps_to(limit) }) and @agrees_with(course)
+}
+
+pub spec fn Evidence.agrees_with(self, course: Course) -> Bool {
+  every reading in @readings {
+    if @counts(reading) { @probe.band(reading.shown).has(course.at(reading.at)) }
+  }
+}
+
+pub spec fn Evidence.gaps_admit(self, course: Course) -> Bool {
+  every second in 0..@run_length {
+    if @is_missing(second) { @missing_limits.has(course.at(second)) }
+  }
+}
+
+pub spec fn Evidence.admits(self, course: Course) -> Bool {
+  @readings_admit(course) and @gaps_admit(course)
 }
 
 // Whether the cabinet could have had this history, which has a temperature for each second.
@@ -158,10 +188,25 @@ pub fn Timeline.widen_gaps(edit self) {
 
 // Returns the same run with a span for each second, whose band is given by `band_at`.
 pub fn Timeline.by_second(self, band_at: pure fn(Seconds) -> Band) -> Timeline {
+  claim result.length == @length and result.spans.size == @length
+  claim every second, span in result.spans {
+    span.from == second and span.to == second + 1 and span.band == band_at(span.from)
+  }
+
   var spans = List<Span>()
   spans.reserve(@length)
-  for span in @spans {
+  for index, span in @spans {
+    invariant spans.size == end_of(@spans, index), spans.sum(each => each.seconds()) == spans.size
+    invariant every at, each in spans {
+      each.from == at and each.to == at + 1 and each.band == band_at(each.from)
+    }
+
     for second in span.from..span.to {
+      invariant spans.size == second, spans.sum(each => each.seconds()) == spans.size
+      invariant every at, each in spans {
+        each.from == at and each.to == at + 1 and each.band == band_at(each.from)
+      }
+
       spans.push(Span { ..span, from: second, to: second + 1, band: band_at(second) })
     }
   }

@@ -1,13 +1,6 @@
 // Why measuring a timeline's spans gives the same answers as going second by second.
 part of gaps
 
-// A span is missing at all of its seconds, or at none.
-proof fn span_is_uniform(evidence: Evidence, span: Span) {
-  require evidence.supports(span)
-
-  claim every second in span.from..span.to { evidence.is_missing(second) == span.is_missing }
-}
-
 // The index of the span that has this second, among the first `count`.
 spec fn span_at(spans: [Span], count: Int, second: Int) -> Int {
   decreases count
@@ -67,12 +60,6 @@ proof fn longest_span_is_longest_gap(timeline: Timeline, evidence: Evidence, lon
       span_is_uniform(evidence, next)
       prove not (evidence.is_missing(from) and evidence.is_missing(next.from))
     }
-  }
-}
-
-proof fn readings_are_in_order(evidence: Evidence) {
-  claim every later, reading in evidence.readings {
-    every earlier in 0..later { evidence.readings[earlier].at < reading.at }
   }
 }
 

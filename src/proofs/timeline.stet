@@ -66,3 +66,16 @@ pub proof fn one_reading_stands(evidence: Evidence, second: Int) {
     }
   }
 }
+
+pub proof fn readings_are_in_order(evidence: Evidence) {
+  claim every later, reading in evidence.readings {
+    every earlier in 0..later { evidence.readings[earlier].at < reading.at }
+  }
+}
+
+// A span is missing at all of its seconds, or at none.
+pub proof fn span_is_uniform(evidence: Evidence, span: Span) {
+  require evidence.supports(span)
+
+  claim every second in span.from..span.to { evidence.is_missing(second) == span.is_missing }
+}
