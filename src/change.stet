@@ -28,6 +28,11 @@ pub spec fn Course.at(self, second: Int) -> Celsius {
   @temperatures[min(max(second - @from, 0), @temperatures.size - 1)]
 }
 
+// The temperatures of a run that lasts this many seconds.
+pub spec fn Course.during(self, length: Int) -> [Celsius] {
+  range_list(0, length).map(second => @at(second))
+}
+
 pub spec fn Course.keeps_to(self, limit: ChangeLimit) -> Bool {
   every index in 1..@temperatures.size {
     limit.permits(@temperatures[index - 1], @temperatures[index], 1)

@@ -4,9 +4,10 @@ part proofs/envelope
 
 import ./change { ChangeLimit, Course }
 import ./reach { Point }
-import ./temperature { any_celsius, any_stated }
+import ./temperature { Celsius, any_celsius, any_stated }
 import ./timeline {
   Elapsed, Evidence, Reading, Timeline, end_of, readings_are_in_order, span_is_uniform,
+  stays_within,
 }
 
 pub spec fn contradicts_change_limit(evidence: Evidence) -> Bool {

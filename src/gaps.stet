@@ -1,7 +1,8 @@
 // Decides whether a log is complete enough for its bounds to count as a pass.
 part proofs/gaps
 
-import ./envelope
+import ./change { Course }
+import ./envelope { contradicts_change_limit, has_course, has_gaps_out_of_reach }
 import ./temperature { Celsius, any_stated }
 import ./timeline {
   Evidence, Reading, Seconds, Span, Timeline, end_of, one_reading_stands, readings_are_in_order,
@@ -57,12 +58,22 @@ pub spec fn borders_gap(evidence: Evidence, index: Int, second: Int) -> Bool {
     and (index + 1 == evidence.readings.size or second < evidence.readings[index + 1].at)
 }
 
+pub spec fn contradicts_missing_limits(evidence: Evidence) -> Bool {
+  (has_gap(evidence, 1) and leaves_missing_limits(evidence)) or has_gaps_out_of_reach(evidence)
+}
+
+// A limit on change isn't used if the readings contradict it, or cover none of the run.
+pub spec fn without_unused_limit(evidence: Evidence) -> Evidence {
+  is_unused = contradicts_change_limit(evidence) or is_gap(evidence, 0, evidence.run_length)
+  if is_unused { evidence.without_change_limit() } else { evidence }
+}
+
 // The evidence that a probe is judged on. It has the plan's limits for missing readings, unless the
 // readings contradict those or cover none of the run.
 pub spec fn trusted(evidence: Evidence) -> Evidence {
-  is_unfounded = is_gap(evidence, 0, evidence.run_length)
-    or (has_gap(evidence, 1) and leaves_missing_limits(evidence))
-  if is_unfounded { evidence.assuming(any_stated) } else { evidence }
+  is_unfounded = is_gap(evidence, 0, evidence.run_length) or contradicts_missing_limits(evidence)
+  usable = without_unused_limit(evidence)
+  if is_unfounded { usable.assuming(any_stated) } else { usable }
 }
 
 pub spec fn Gaps.describe(self, evidence: Evidence) -> Bool {
@@ -70,7 +81,7 @@ pub spec fn Gaps.describe(self, evidence: Evidence) -> Bool {
     and has_gap(evidence, @longest)
     and not has_gap(evidence, @longest + 1)
     and @is_whole_run == is_gap(evidence, 0, evidence.run_length)
-    and @are_limits_contradicted == (has_gap(evidence, 1) and leaves_missing_limits(evidence))
+    and @are_limits_contradicted == contradicts_missing_limits(evidence)
 }
 
 pub fn measure(timeline: Timeline, evidence: Evidence) -> Gaps {
@@ -86,6 +97,7 @@ pub fn measure(timeline: Timeline, evidence: Evidence) -> Gaps {
   proof longest_span_is_longest_gap(timeline, evidence, longest)
   proof count_tells_gaps(evidence)
   proof spans_leave_limits(timeline, evidence)
+  proof only_gaps_are_out_of_reach(evidence)
   Gaps {
     seconds,
     longest,
@@ -122,7 +134,7 @@ pub spec fn Doubt.applies(self, evidence: Evidence, allowance: Allowance) -> Boo
     :no_readings => is_gap(evidence, 0, evidence.run_length)
     :too_much_missing => allowance.max_seconds is some(limit) and missing_seconds(evidence) > limit
     :gap_too_long => allowance.max_gap_seconds is some(limit) and has_gap(evidence, limit + 1)
-    :limits_contradicted => has_gap(evidence, 1) and leaves_missing_limits(evidence)
+    :limits_contradicted => contradicts_missing_limits(evidence)
   }
 }
 

@@ -71,6 +71,10 @@ pub spec fn Evidence.admits(self, course: Course) -> Bool {
 
 // Whether the cabinet could have had this history, which has a temperature for each second.
 pub spec fn Evidence.allows(self, history: [Celsius]) -> Bool {
+  if @change_limit is not none {
+    return any course: Course { @admits(course) and history == course.during(@run_length) }
+  }
+
   history.size == @run_length and every second, temperature in history {
     (if @is_missing(second) { @missing_limits.has(temperature) })
       and every index, reading in @readings {
@@ -84,6 +88,10 @@ pub spec fn Evidence.assuming(self, missing_limits: Band) -> Evidence {
   require any_stated.contains(missing_limits)
 
   Evidence { ..self, missing_limits }
+}
+
+pub spec fn Evidence.without_change_limit(self) -> Evidence {
+  Evidence { ..self, change_limit: none }
 }
 
 // The seconds from `from` up to, but not including, `to`.
@@ -134,6 +142,7 @@ pub spec fn Evidence.supports(self, span: Span) -> Bool {
     }
 }
 
+// Whether these are the evidence's spans, before any limit on change is applied to them.
 pub spec fn Timeline.is_of(self, evidence: Evidence) -> Bool {
   @length == evidence.run_length
     and are_gaps_whole(@spans)

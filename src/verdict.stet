@@ -1,12 +1,11 @@
 // Decides what one probe's evidence proves, and what that means for the run.
-import ./envelope
+import ./change { Course }
+import ./envelope { contradicts_change_limit, has_gaps_out_of_reach }
 import ./excursions { Excursions, SecondsRange, cold_seconds, warm_seconds }
 import ./gaps { Allowance, Doubt, Gaps, has_gap, leaves_missing_limits, missing_seconds, trusted }
 import ./mkt
-import ./temperature { Band, Celsius }
-import ./timeline {
-  Elapsed, Evidence, Seconds, Timeline, some_history_is_allowed, spans_hold_every_history,
-}
+import ./temperature { Band, Celsius, any_stated }
+import ./timeline { Elapsed, Evidence, Seconds, Timeline, spans_hold_every_history }
 
 pub type Verdict = passed | retest | failed
 
@@ -46,7 +45,14 @@ pub fn assess(evidence: Evidence, criteria: Criteria) -> Assessment {
 
   too_fast_at = envelope.first_too_fast(evidence)
   if evidence.change_limit is some(limit) and too_fast_at is none and not measured.is_whole_run {
-    timeline = envelope.narrowed(timeline, evidence, limit)
+    proof gaps.trusted_limit_has_course(evidence)
+    missing_limits = if measured.are_limits_contradicted {
+      any_stated
+    } else {
+      evidence.missing_limits
+    }
+
+    timeline = envelope.narrowed(timeline, Evidence { ..evidence, missing_limits }, limit)
   }
 
   Assessment {
@@ -110,6 +116,7 @@ pub fn worst(verdicts: [Verdict]) -> Verdict {
 // What `assess` establishes, and the lemma below starts from.
 pub spec fn Assessment.follows_from(self, evidence: Evidence, criteria: Criteria) -> Bool {
   @gaps.describe(evidence)
+    and (@too_fast_at is not none) == contradicts_change_limit(evidence)
     and any timeline: Timeline { @follows_through(timeline, trusted(evidence), criteria) }
 }
 
@@ -119,7 +126,13 @@ spec fn Assessment.follows_through(
   evidence: Evidence,
   criteria: Criteria,
 ) -> Bool {
-  timeline.is_of(evidence)
+  is_its_timeline = if evidence.change_limit is none {
+    timeline.is_of(evidence)
+  } else {
+    envelope.holds_every_course(timeline, evidence)
+  }
+
+  is_its_timeline
     and mkt.is_confirmed(@mkt, timeline, criteria.constant)
     and @excursions.enclose_all(timeline, criteria.storage)
 }
@@ -147,7 +160,12 @@ pub proof fn assessments_hold_for_every_history(
     }
   } by {
     // An allowed history stays within the spans, which is all that the bounds ask of it.
-    spans_hold_every_history(trusted(evidence), timeline.spans, history)
+    if trusted(evidence).change_limit is none {
+      spans_hold_every_history(trusted(evidence), timeline.spans, history)
+    } else {
+      envelope.seconds_hold_every_history(trusted(evidence), timeline, history)
+    }
+
     mkt.bounds_hold_every_history(found.mkt, timeline, criteria.constant, history, weight)
   }
 
@@ -169,6 +187,7 @@ pub proof fn assessments_judge_gaps(found: Assessment, evidence: Evidence, crite
       and (if allowance.max_seconds is some(limit) { missing_seconds(evidence) <= limit })
       and (if allowance.max_gap_seconds is some(limit) { not has_gap(evidence, limit + 1) })
       and (missing_seconds(evidence) == 0 or not leaves_missing_limits(evidence))
+      and not has_gaps_out_of_reach(evidence)
   }
 }
 
@@ -199,7 +218,7 @@ pub proof fn no_gap_passes_next_to_an_outlier(
 }
 
 // A probe whose readings contradict the limits for missing ones, or cover none of the run, fails
-// only if it would fail whatever happened in its gaps.
+// only if it would fail whatever happened in its gaps, within its limit on change if that's used.
 pub proof fn no_failure_rests_on_unfounded_limits(
   found: Assessment,
   evidence: Evidence,
@@ -208,12 +227,70 @@ pub proof fn no_failure_rests_on_unfounded_limits(
   weight: fn(Celsius) -> Int,
 ) {
   require found.follows_from(evidence, criteria), mkt.is_exponential(weight, criteria.constant)
-  require leaves_missing_limits(evidence) or missing_seconds(evidence) == evidence.run_length
-  require evidence.assuming(Band { low: -200, high: 1000 }).allows(history)
+  require leaves_missing_limits(evidence)
+    or has_gaps_out_of_reach(evidence)
+    or missing_seconds(evidence) == evidence.run_length
+  require gaps.without_unused_limit(evidence)
+    .assuming(Band { low: -200, high: 1000 })
+    .allows(history)
 
   claim if found.verdict(criteria) == :failed { not criteria.accept(history, weight) }
 
   gaps.count_tells_gaps(evidence)
+  assessments_hold_for_every_history(found, evidence, criteria, history, weight)
+}
+
+// However the temperature swings between readings, if it keeps to the limit on change and fits the
+// readings and the gaps' limits, it's within the bounds and gets no wrong verdict.
+pub proof fn no_swing_is_missed(
+  found: Assessment,
+  evidence: Evidence,
+  criteria: Criteria,
+  course: Course,
+  weight: fn(Celsius) -> Int,
+) {
+  require found.follows_from(evidence, criteria), mkt.is_exponential(weight, criteria.constant)
+  require evidence.change_limit is not none, evidence.admits(course)
+
+  spec history = course.during(evidence.run_length)
+
+  claim mkt.mkt_is_in(history, weight, found.mkt)
+  claim found.excursions.enclose(history, criteria.storage)
+  claim if found.verdict(criteria) == :passed { criteria.accept(history, weight) }
+  claim if found.verdict(criteria) == :failed { not criteria.accept(history, weight) }
+
+  gaps.trust_loses_no_history(evidence, history)
+  assessments_hold_for_every_history(found, evidence, criteria, history, weight)
+}
+
+// A probe is faulted for changing too fast exactly when its readings contradict its limit, and then
+// it can't pass.
+pub proof fn no_contradicted_limit_passes(
+  found: Assessment,
+  evidence: Evidence,
+  criteria: Criteria,
+) {
+  require found.follows_from(evidence, criteria)
+
+  claim found.change_verdict() == if contradicts_change_limit(evidence) { :retest } else { :passed }
+  claim if contradicts_change_limit(evidence) { found.verdict(criteria) != :passed }
+}
+
+// Such a probe fails only if every history would that its log allows without the limit.
+pub proof fn no_failure_rests_on_a_contradicted_limit(
+  found: Assessment,
+  evidence: Evidence,
+  criteria: Criteria,
+  history: [Celsius],
+  weight: fn(Celsius) -> Int,
+) {
+  require found.follows_from(evidence, criteria), mkt.is_exponential(weight, criteria.constant)
+  require contradicts_change_limit(evidence)
+  require trusted(evidence.without_change_limit()).allows(history)
+
+  claim if found.verdict(criteria) == :failed { not criteria.accept(history, weight) }
+
+  gaps.contradicted_limit_is_ignored(evidence)
   assessments_hold_for_every_history(found, evidence, criteria, history, weight)
 }
 
@@ -227,20 +304,32 @@ pub proof fn assessments_hold_for_some_history(
 ) {
   require found.follows_from(evidence, criteria)
 
-  spec history = trusted(evidence).face_value()
-  spec is_accepted =
-    criteria.accept(history, temperature => mkt.sample_weight(criteria.constant, temperature))
+  claim any history: List<Celsius> { bears_out(history, found, evidence, criteria) }
 
-  claim if found.verdict(criteria) == :passed { is_accepted }
-  claim if found.verdict(criteria) == :failed { not is_accepted }
-
-  some_history_is_allowed(trusted(evidence))
+  gaps.some_history_is_trusted(evidence)
   mkt.some_weight_is_exponential(criteria.constant)
-  assessments_hold_for_every_history(
-    found,
-    evidence,
-    criteria,
-    history,
-    temperature => mkt.sample_weight(criteria.constant, temperature),
-  )
+  prove every history: List<Celsius> {
+    if trusted(evidence).allows(history) { bears_out(history, found, evidence, criteria) }
+  } by {
+    assessments_hold_for_every_history(
+      found,
+      evidence,
+      criteria,
+      history,
+      temperature => mkt.sample_weight(criteria.constant, temperature),
+    )
+  }
+}
+
+spec fn bears_out(
+  history: [Celsius],
+  found: Assessment,
+  evidence: Evidence,
+  criteria: Criteria,
+) -> Bool {
+  is_accepted =
+    criteria.accept(history, temperature => mkt.sample_weight(criteria.constant, temperature))
+  trusted(evidence).allows(history)
+    and (if found.verdict(criteria) == :passed { is_accepted })
+    and (if found.verdict(criteria) == :failed { not is_accepted })
 }

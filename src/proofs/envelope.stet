@@ -73,3 +73,14 @@ pub proof fn widened_gaps_are_within_reach(evidence: Evidence) {
     prove widened.admits(cut)
   }
 }
+
+pub proof fn seconds_hold_every_history(
+  evidence: Evidence,
+  timeline: Timeline,
+  history: [Celsius],
+) {
+  require evidence.change_limit is not none, evidence.allows(history)
+  require holds_every_course(timeline, evidence)
+
+  claim history.size == timeline.length and stays_within(history, timeline.spans)
+}

@@ -137,6 +137,36 @@ proof fn spans_leave_limits(timeline: Timeline, evidence: Evidence) {
   }
 }
 
+proof fn only_gaps_are_out_of_reach(evidence: Evidence) {
+  claim if has_gaps_out_of_reach(evidence) { has_gap(evidence, 1) }
+
+  prove every second in 0..evidence.run_length {
+    if evidence.is_missing(second) { is_gap(evidence, second, second + 1) }
+  }
+}
+
+// If a probe is judged by its limit on change, some course keeps to that and to all the rest.
+pub proof fn trusted_limit_has_course(evidence: Evidence) {
+  claim if trusted(evidence).change_limit is not none { has_course(trusted(evidence)) }
+
+  if trusted(evidence).change_limit is not none { envelope.widened_gaps_are_within_reach(evidence) }
+}
+
+pub proof fn some_history_is_trusted(evidence: Evidence) {
+  spec judged = trusted(evidence)
+
+  claim any history: List<Celsius> { judged.allows(history) }
+
+  if judged.change_limit is none {
+    timeline.some_history_is_allowed(judged)
+  } else {
+    trusted_limit_has_course(evidence)
+    prove every course: Course {
+      if judged.admits(course) { judged.allows(course.during(judged.run_length)) }
+    }
+  }
+}
+
 // Setting the plan's limits aside only adds histories, so one that kept to them is still covered.
 pub proof fn trust_loses_no_history(evidence: Evidence, history: [Celsius]) {
   claim if evidence.allows(history) { trusted(evidence).allows(history) }
@@ -149,4 +179,23 @@ pub proof fn doubts_follow_from_evidence(found: Gaps, evidence: Evidence, allowa
   claim every doubt: Doubt {
     found.doubts(allowance).has(doubt) == doubt.applies(evidence, allowance)
   }
+}
+
+pub proof fn contradicted_limit_is_ignored(evidence: Evidence) {
+  require contradicts_change_limit(evidence)
+
+  spec plain = evidence.without_change_limit()
+
+  claim trusted(evidence) == trusted(plain)
+
+  prove every second: Int { evidence.is_missing(second) == plain.is_missing(second) }
+  prove every from in 0..=evidence.run_length {
+    is_gap(evidence, from, from + 1) == is_gap(plain, from, from + 1)
+  }
+
+  prove every second in 0..evidence.run_length {
+    is_surely_outside(evidence, second) == is_surely_outside(plain, second)
+  }
+
+  prove contradicts_missing_limits(evidence) == contradicts_missing_limits(plain)
 }

@@ -2,6 +2,7 @@
 part of timeline
 
 pub proof fn spans_hold_every_history(evidence: Evidence, spans: [Span], history: [Celsius]) {
+  require evidence.change_limit is none
   require evidence.allows(history), every span in spans { evidence.supports(span) }
 
   claim stays_within(history, spans)
@@ -14,6 +15,7 @@ pub proof fn the_true_history_is_allowed(
   history: [Celsius],
   sensed: [Celsius],
 ) {
+  require evidence.change_limit is none
   require history.size == evidence.run_length, sensed.size == evidence.run_length
   require every second, temperature in history {
     (sensed[second].units - temperature.units).abs() <= evidence.probe.accuracy.units
@@ -29,6 +31,22 @@ pub proof fn the_true_history_is_allowed(
   claim evidence.allows(history)
 }
 
+// The same for a probe with a limit on change, if the cabinet kept to that. The probe has to be
+// accurate only at the seconds of the readings that count.
+pub proof fn the_true_course_is_allowed(evidence: Evidence, course: Course, sensed: Course) {
+  require evidence.change_limit is some(limit) and course.keeps_to(limit)
+  require evidence.gaps_admit(course)
+  require every reading in evidence.readings {
+    if evidence.counts(reading) {
+      error = sensed.at(reading.at).units - course.at(reading.at).units
+      error.abs() <= evidence.probe.accuracy.units
+        and evidence.probe.can_show(sensed.at(reading.at), reading.shown)
+    }
+  }
+
+  claim evidence.admits(course) and evidence.allows(course.during(evidence.run_length))
+}
+
 // The history in which every reading is exactly right, and each gap is as cold as it may be.
 pub spec fn Evidence.face_value(self) -> [Celsius] {
   range_list(0, @run_length).map(second => @face_value_at(second))
@@ -42,6 +60,8 @@ spec fn Evidence.face_value_at(self, second: Int) -> Celsius {
 
 // So what's proved of every allowed history is never true just because there is none.
 pub proof fn some_history_is_allowed(evidence: Evidence) {
+  require evidence.change_limit is none
+
   claim evidence.allows(evidence.face_value())
 
   history = evidence.face_value()
