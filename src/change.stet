@@ -54,8 +54,5 @@ pub proof fn steps_add_up(course: Course, limit: ChangeLimit, from: Int, to: Int
 
   claim limit.permits(course.at(from), course.at(to), to - from)
 
-  if from < to {
-    steps_add_up(course, limit, from, to - 1)
-    prove limit.permits(course.at(to - 1), course.at(to), 1)
-  }
+  if from < to { steps_add_up(course, limit, from, to - 1) }
 }

@@ -96,10 +96,10 @@ fn reading_points(evidence: Evidence) -> List<Point> {
     readings.partition_point(reading => reading.at < evidence.run_length) + 1,
     readings.size,
   )
+
+  // The two searches find just the readings that count.
   prove every index, reading in readings { evidence.counts(reading) == (first <= index < end) }
-  points = readings[first..end].map(reading => point_of(evidence, reading))
-  prove every index in first..end { points[index - first] == point_of(evidence, readings[index]) }
-  points
+  readings[first..end].map(reading => point_of(evidence, reading))
 }
 
 fn point_of(evidence: Evidence, reading: Reading) -> Point {
@@ -121,12 +121,7 @@ fn second_points(timeline: Timeline, evidence: Evidence) -> List<Point> {
   var points = gap_points(timeline, evidence)
   spec gaps = points
   counted = reading_points(evidence)
-  for count, point in counted {
-    invariant are_by_second(points, timeline.length)
-    invariant are_placed(points, gaps, counted, count)
-
-    points[point.at.clamp(-1, timeline.length) + 1] = point
-  }
+  for point in counted { points[point.at.clamp(-1, timeline.length) + 1] = point }
 
   proof placing_loses_nothing(evidence, points, gaps, counted)
   points

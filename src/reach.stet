@@ -53,6 +53,7 @@ pub fn narrow_forward(edit points: List<Point>, limit: ChangeLimit) -> Size? {
 
   (rise, fall) = (limit.rise_per_second(), limit.fall_per_second())
   for index in 1..points.size {
+    // No course has been lost, and each point so far can be reached from the one before it.
     invariant is_narrowing(points, old points, limit)
     invariant every done in 1..min(index, points.size) {
       is_reached(points[done - 1], points[done], limit)
@@ -78,6 +79,7 @@ pub fn narrow_backward(edit points: List<Point>, limit: ChangeLimit) {
 
   (rise, fall) = (limit.rise_per_second(), limit.fall_per_second())
   for index in reverse 1..points.size {
+    // Narrowing a point leaves it within reach of the one before it, so that one is never emptied.
     invariant is_narrowing(points, old points, limit)
     invariant every left in 1..index { is_reached(points[left - 1], points[left], limit) }
 

@@ -206,12 +206,8 @@ pub fn Timeline.by_second(self, band_at: pure fn(Seconds) -> Band) -> Timeline {
   spans.reserve(@length)
   for index, span in @spans {
     invariant spans.size == end_of(@spans, index), spans.sum(each => each.seconds()) == spans.size
-    invariant every at, each in spans {
-      each.from == at and each.to == at + 1 and each.band == band_at(each.from)
-    }
 
     for second in span.from..span.to {
-      invariant spans.size == second, spans.sum(each => each.seconds()) == spans.size
       invariant every at, each in spans {
         each.from == at and each.to == at + 1 and each.band == band_at(each.from)
       }

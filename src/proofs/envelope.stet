@@ -16,14 +16,11 @@ spec fn have_gaps_before(points: [Point], evidence: Evidence, end: Int) -> Bool 
   }
 }
 
-// Whether `points` is `gaps`, with the first `count` of `counted` put in their slots.
-spec fn are_placed(points: [Point], gaps: [Point], counted: [Point], count: Int) -> Bool {
+// Whether `points` is `gaps`, with each of `counted` put in its slot.
+spec fn are_placed(points: [Point], gaps: [Point], counted: [Point]) -> Bool {
   0 < points.size == gaps.size
-    and count <= counted.size
-    and (every done in 0..count { points[slot(counted[done], points.size)] == counted[done] })
-    and every index, point in points {
-      point == gaps[index] or any done in 0..count { point == counted[done] }
-    }
+    and (every point in counted { points[slot(point, points.size)] == point })
+    and every index, point in points { point == gaps[index] or counted.has(point) }
 }
 
 proof fn placing_loses_nothing(
@@ -33,8 +30,7 @@ proof fn placing_loses_nothing(
   counted: [Point],
 ) {
   require have_gaps_before(gaps, evidence, evidence.run_length)
-  require are_by_second(points, evidence.run_length),
-    are_placed(points, gaps, counted, counted.size)
+  require are_by_second(points, evidence.run_length), are_placed(points, gaps, counted)
   require every point in counted { not evidence.is_missing(point.at) }
 
   claim every course: Course {

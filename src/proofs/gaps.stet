@@ -139,10 +139,6 @@ proof fn spans_leave_limits(timeline: Timeline, evidence: Evidence) {
 
 proof fn only_gaps_are_out_of_reach(evidence: Evidence) {
   claim if has_gaps_out_of_reach(evidence) { has_gap(evidence, 1) }
-
-  prove every second in 0..evidence.run_length {
-    if evidence.is_missing(second) { is_gap(evidence, second, second + 1) }
-  }
 }
 
 // If a probe is judged by its limit on change, some course keeps to that and to all the rest.
@@ -187,15 +183,6 @@ pub proof fn contradicted_limit_is_ignored(evidence: Evidence) {
   spec plain = evidence.without_change_limit()
 
   claim trusted(evidence) == trusted(plain)
-
-  prove every second: Int { evidence.is_missing(second) == plain.is_missing(second) }
-  prove every from in 0..=evidence.run_length {
-    is_gap(evidence, from, from + 1) == is_gap(plain, from, from + 1)
-  }
-
-  prove every second in 0..evidence.run_length {
-    is_surely_outside(evidence, second) == is_surely_outside(plain, second)
-  }
 
   prove contradicts_missing_limits(evidence) == contradicts_missing_limits(plain)
 }

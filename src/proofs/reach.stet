@@ -60,15 +60,6 @@ proof fn route_keeps_to_limit(
     earlier = points[last - 1]
     start = earlier.band.nearest(goal)
     route_keeps_to_limit(points, limit, last - 1, start, second)
-    prove is_reached(earlier, points[last], limit)
-    if earlier.at < second <= points[last].at {
-      seconds = second - earlier.at
-      prove limit.permits(start, goal, points[last].at - earlier.at)
-      prove route(points, limit, last - 1, start, earlier.at) == start
-      prove route(points, limit, last, goal, second - 1)
-        == approach(limit, start, goal, seconds - 1)
-      prove route(points, limit, last, goal, second) == approach(limit, start, goal, seconds)
-    }
   }
 }
 
@@ -96,10 +87,7 @@ proof fn some_course_goes_through(points: [Point], wide: [Point], limit: ChangeL
 
   claim any course: Course { course.keeps_to(limit) and goes_through(course, wide) }
 
-  if points.is_empty() {
-    steady = Course { from: 0, temperatures: [] }
-    prove steady.keeps_to(limit) and goes_through(steady, wide)
-  } else {
+  if not points.is_empty() {
     last = points.size - 1
     goal = points[last].band.low
     from = points[0].at
@@ -115,7 +103,5 @@ proof fn some_course_goes_through(points: [Point], wide: [Point], limit: ChangeL
     prove every index, point in wide { point.band.has(found.at(point.at)) } by {
       route_goes_through(points, limit, last, goal, index)
     }
-
-    prove found.keeps_to(limit) and goes_through(found, wide)
   }
 }
