@@ -405,7 +405,7 @@ test "a peak between readings is counted only for the probe with a limit on chan
   expect_report(hour, 3, report)
 }
 
-test "readings that aren't neighbors can be too fast, and a change that just fits isn't"
+test "a probe with a limit on change fails if every history is too warm for too long"
     with scenarios {
   hour = Hour {
     rows: ["08:00 5", "08:10 5", "08:20 9", "08:30 11", "08:40 9", "08:50 5"],
@@ -431,7 +431,7 @@ test "readings that aren't neighbors can be too fast, and a change that just fit
   expect_report(hour, 1, report)
 }
 
-test "a probe with a limit on change fails if every history is too warm for too long"
+test "readings that aren't neighbors can be too fast, and a change that just fits isn't"
     with scenarios {
   hour = Hour {
     rows: [
