@@ -8,7 +8,7 @@ time spent too warm or too cold, over every temperature history that the log all
 |-|-|-|
 | PASS | 0 | Every allowed history passes, at every probe. |
 | FAIL | 1 | At some probe, every allowed history fails. |
-| RETEST | 3 | The logs prove neither, or too much of them is missing. |
+| RETEST | 3 | The logs prove neither, too much of them is missing, or they contradict the plan. |
 | none | 2 | The input can't be used, or the report couldn't be written. |
 
 A history passes if its MKT is in the plan's range, and its time above and below the storage range
@@ -44,7 +44,7 @@ That prints:
     Run: RETEST
 
 **The plan** is JSON, like [examples/plan.json](examples/plan.json). Ranges are written
-`{ "low": 2, "high": 8 }`, and include both ends. Only the two fields marked optional may be left out.
+`{ "low": 2, "high": 8 }`, and include both ends. Only the fields marked optional may be left out.
 
 | Field | Meaning |
 |-|-|
@@ -60,19 +60,20 @@ That prints:
 | `probes[].resolution_celsius` | The step that readings are rounded to, up to 25. |
 | `probes[].rounding` | `nearest`, `down`, `up` or `toward_zero`. |
 | `probes[].interval_seconds` | A reading stands until the next one, or for this long at most. All other time is missing. |
+| `probes[].max_celsius_per_minute` | Optional. How fast the probe can warm and cool. See [Limits on change](#limits-on-change). |
 
 With `toward_zero`, a reading's sign tells which side it was rounded from. One that isn't a multiple
 of the resolution was shifted afterward, so it may be from either side. A shift by whole steps can't
 be seen, and can make a wrong pass. So if your logger applies one after rounding toward zero, add the
 resolution to the accuracy.
 
-A swing between two readings can't be seen, so add what the cabinet can drift in one interval to the
-accuracy.
+A swing between two readings can't be seen. So give the probe a `max_celsius_per_minute`, or else add
+what the cabinet can drift in one interval to the accuracy.
 
 A probe's readings *contradict* `missing.celsius` if it has missing time, and one of these is surely
 outside that range: a reading that stands during the run, its last reading before a gap in the run,
 or its first after one, however far outside the run those were taken. Other readings outside the run
-don't count, and nor do another probe's.
+don't count, and nor do another probe's. A limit on change adds one more way, which is given below.
 
 If a probe's readings contradict `missing.celsius`, or no reading covers any of the run, that range
 isn't used for it, and its missing seconds may be anything from -200 to 1000 °C. It can't pass, and
@@ -93,11 +94,74 @@ cut short.
 Times are whole seconds in RFC 3339, with `Z` or an offset. Temperatures are from -200 to 1000 °C,
 with at most six decimal places. Thirty million readings take about 9 seconds and 1 GB.
 
+## Limits on change
+
+If you know how fast a probe can warm and cool, give it a limit, in °C a minute:
+
+    "max_celsius_per_minute": { "rise": 0.6, "fall": 0.3 }
+
+Both are needed, above 0 and at most 100, with up to six decimal places. A run with such a probe may
+last 100 days at most. [examples/limited_plan.json](examples/limited_plan.json) adds limits to the
+plan above:
+
+    out/fridge-bounds examples/limited_plan.json examples/log.csv
+
+That prints:
+
+    Run from 2027-01-04T08:00:00Z to 2027-01-04T10:00:00Z, 7200 s, MKT constant 10000 K
+
+    Probe top: PASS
+      Mean kinetic temperature  3.858708 to 5.787938 °C   allowed 3 to 7 °C               PASS
+      Too warm                  0 to 0 s                  allowed 900 s                   PASS
+      Too cold                  0 to 0 s                  allowed 0 s                     PASS
+      Missing                   600 s, longest gap 600 s  allowed 1800 s, gap 1200 s      PASS
+      Change per minute         none too fast             allowed rise 0.3, fall 0.15 °C  PASS
+      Seconds against 2 to 8 °C: 7200 inside, 0 outside, 0 uncertain
+
+    Probe door: RETEST
+      Mean kinetic temperature  3.817013 to 7.751570 °C   allowed 3 to 7 °C              RETEST
+      Too warm                  0 to 2442 s               allowed 900 s                  RETEST
+      Too cold                  0 to 298 s                allowed 0 s                    RETEST
+      Missing                   600 s, longest gap 600 s  allowed 1800 s, gap 1200 s     PASS
+      Change per minute         none too fast             allowed rise 0.6, fall 0.3 °C  PASS
+      Seconds against 2 to 8 °C: 4758 inside, 0 outside, 2442 uncertain
+
+    Run: RETEST
+
+Now `top` can't have got too warm in its gap, while `door` may have peaked between its readings.
+
+**The histories allowed** for a probe with a limit are those that fit all of these:
+
+1. From one second to the next, the temperature rises by at most a sixtieth of `rise`, and falls by
+   at most a sixtieth of `fall`, each rounded up to six decimal places. It stays within -250 to
+   1050 °C.
+2. A reading, with its accuracy and rounding, tells the temperature at its own second only. The
+   interval still decides which seconds are missing.
+3. The readings that count go from the last at or before the run's start to the first at or after its
+   end, or as far as there are any. The limit holds out to those.
+4. The run's missing seconds keep to `missing.celsius`, which can narrow the seconds near them.
+
+If some history fits 1 to 3 but none fits 4 too, the readings contradict `missing.celsius`. However
+that range is contradicted, the gaps get -200 to 1000 °C in its place, and the limit still holds in
+them.
+
+**If no history fits 1 to 3,** the readings contradict the limit. It may take readings that aren't
+neighbors to show that. The probe is then bounded and judged as it would be without the limit, except
+that it can't pass. Its row gives the time, in UTC, of the first reading that counts and can't be
+reached from those before it:
+
+    Change per minute  too fast at 2027-01-04T08:30:00Z  allowed rise 0.04, fall 0.3 °C  RETEST
+
+A probe whose readings cover none of the run is also bounded as it would be without its limit.
+
+These probes are bounded second by second. Thirty days of 24 of them, each read every minute, take
+about 18 seconds and 200 MB. A hundred days take about a minute and 650 MB.
+
 ## What's proved, and what's tested
 
 A history here has one temperature for each second. It's allowed if it agrees with the readings, and
-its gaps keep to `missing.celsius`, or to -200 to 1000 °C where that range isn't used. These are
-proved for all inputs.
+its gaps keep to `missing.celsius`, or to -200 to 1000 °C where that range isn't used. Where a limit
+on change is used, it's allowed if it fits the four rules above. These are proved for all inputs.
 
 **The verdicts** (src/verdict.stet, src/run.stet)
 
@@ -106,7 +170,9 @@ proved for all inputs.
 - Every allowed history's MKT, warm time and cold time are within the computed bounds.
 - The cabinet's true history is one of those allowed, if the probe is as accurate as the plan says
   for as long as each reading stands, and the cabinet kept to `missing.celsius` in the gaps. That
-  covers a calibration shift after rounding, except one by whole steps with `toward_zero`.
+  covers a calibration shift after rounding, except one by whole steps with `toward_zero`. Where a
+  limit on change is used, the cabinet has to have kept to that too, and the probe need only be
+  accurate at the seconds of the readings that count.
 - Every log allows at least one history, so no verdict holds just because there is none.
 - Exponentials are rounded outward. The logarithm is taken by searching with them, and the proof of
   the MKT's bounds covers it.
@@ -116,12 +182,22 @@ proved for all inputs.
 
 - The missing seconds and the longest gap are exactly what going through the run second by second
   would find.
-- Each of the four reasons for a retest is found exactly when the readings bear it out: no readings,
-  too much missing, a gap that's too long, and contradicted limits. A probe with one can't pass.
+- Each of these reasons for a retest is found exactly when the readings bear it out: no readings, too
+  much missing, a gap that's too long, and a contradicted `missing.celsius`. A probe with one can't
+  pass.
 - A probe never passes with a gap next to one of its own readings that's surely outside
   `missing.celsius`.
 - A probe whose readings contradict `missing.celsius`, or cover none of the run, fails only if it
-  fails at every temperature from -200 to 1000 °C that its gaps could have had.
+  fails at every temperature from -200 to 1000 °C that its gaps could have had, within its limit on
+  change if that's used.
+
+**Limits on change** (src/reach.stet, src/envelope.stet, src/verdict.stet)
+
+- However a history swings between readings, if it keeps to the limit and fits the readings and the
+  gaps' limits, its MKT, warm time and cold time are within the computed bounds. The probe passes
+  only if every such history would, and fails only if none would.
+- A probe is found too fast exactly when no history fits its limit and its readings. It then can't
+  pass, and fails only if every history would that its log allows without the limit.
 
 **From the logs to the report** (src/logs.stet, src/main.stet, src/report.stet)
 
@@ -149,13 +225,16 @@ out of memory, or wait for a pipe.
 
 ### Only tested
 
-- That the bounds are tight, so that a clear pass or failure isn't called a retest.
+- That the bounds are tight, so that a clear pass or failure isn't called a retest. With a limit on
+  change, that includes the warm and cold times being exactly the least and the most.
+- Which reading is named as the first that's too fast.
+- That a probe whose limit on change isn't used gets just the bounds that it would without one.
 - Decoding the plan's JSON, and copying its pass criteria to the code that judges by them.
 - That a probe with no column in any log is refused, and that valid files do get a verdict.
 - That a log that's cut short is refused, or gives only readings that the whole log has.
 - The words and numbers that the report prints, including the reasons for a retest, and the
   messages for refused input.
 
-On 1,000 random runs with mixed and overlapping logs, test/reference.py checks every line of the
-report and the exit code against a 50-digit model. The counts match exactly, and the MKT's bounds
-are within 0.00001 °C.
+On 2,000 random runs with mixed and overlapping logs, half of them drawn with limits on change,
+test/reference.py checks every line of the report and the exit code against a 50-digit model. The
+counts match exactly, and the MKT's bounds are within 0.00001 °C.

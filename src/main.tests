@@ -5,6 +5,8 @@ import ./temperature { Degrees }
 const example_plan: [u8] = embed "../examples/plan.json"
 const example_log: [u8] = embed "../examples/log.csv"
 const example_report: [u8] = embed "../examples/report.txt"
+const limited_plan: [u8] = embed "../examples/limited_plan.json"
+const limited_report: [u8] = embed "../examples/limited_report.txt"
 
 fn with_example(scene: fn()) {
   scenarios.run(main, autostart: false, () => {
@@ -22,6 +24,23 @@ test "the example needs a retest" with scenarios {
   with_example(() => {
     expect run_command("plan log")
       == CommandResult { exit_code: 3, stdout: example_report.utf8_lossy() }
+  })
+}
+
+test "limits on change narrow one of the example's probes, and widen the other" with scenarios {
+  with_example(() => {
+    write_file("plan", limited_plan)
+    expect run_command("plan log")
+      == CommandResult { exit_code: 3, stdout: limited_report.utf8_lossy() }
+  })
+}
+
+test "a change that's too fast is reported in UTC, whatever the plan's offset" with scenarios {
+  with_example(() => {
+    slow_plan = limited_plan.replace(`"rise": 0.6`, `"rise": 0.04`)
+    write_file("plan", slow_plan.replace("08:00:00Z", "13:30:00+05:30"))
+    expect run_command("plan log").stdout
+      .contains("too fast at 2027-01-04T08:30:00Z  allowed rise 0.04, fall 0.3 °C  RETEST\n")
   })
 }
 
