@@ -2,9 +2,10 @@
 
 ## Open questions
 
-- Does `missing.celsius` hold outside the run, between its edge and a reading that counts for
-  `max_celsius_per_minute`? Here it doesn't: only the run's own seconds can be missing, as in the
-  report's Missing row. That assumes less of the cabinet, whose door may be open before or after.
+- With `toward_zero` and a `correction_celsius`, which reading tells the side that was rounded from?
+  Here it's the one that was logged, since the logger rounded before the correction was added. So the
+  bounds can differ from those of a log that's corrected in a spreadsheet. Going by the corrected
+  reading would break rule 1 where its sign changes, and rule 7 where it falls between steps.
 
 ## Rules that must always hold
 
@@ -25,14 +26,20 @@
 10. A `max_celsius_per_minute` that a probe's own readings contradict never lets it pass, and never
     makes it fail.
 11. A probe without `max_celsius_per_minute` is judged and reported as if there were no such field.
+12. A correction applies to its own probe alone, and once to each reading, however many logs hold
+    that reading.
+13. A probe without a correction is judged and reported as if there were no such field.
 
 ## Other rules
 
 - A run includes its first second and not the second at which it ends.
 - A reading from before the run covers as much of its interval as falls in the run.
+- `missing.celsius` holds only for the run's own missing seconds, and not before or after the run.
 - A reading that comes late leaves missing seconds. To allow for jitter, lengthen the interval.
 - A reading needn't be a multiple of its probe's resolution, since calibration may have shifted it.
-- Logs are checked in full, so a bad cell or a conflict is refused even if it's outside the run.
+- Logs are checked in full, so a bad cell, a conflict or a reading that's corrected to outside -200
+  to 1000 °C is refused even if it's outside the run.
+- A message about a reading quotes it as it was logged.
 - A leap second is read as the second after it, so it isn't counted in the run's length.
 - A sure failure outranks a retest, for a probe and for the run.
 - One plan's limits apply to all of its probes, except `max_celsius_per_minute`.
