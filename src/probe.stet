@@ -1,12 +1,24 @@
 // What one rounded, inexact reading says about the true temperature.
-import ./temperature { Band, Degrees, Stated }
+import ./temperature { Band, Degrees, Stated, any_stated }
 
 pub type Tolerance = Degrees where 0 <= it <= 25
+
+// What a calibration certificate says to add to each of a probe's readings.
+pub type Correction = Degrees where -25 <= it <= 25
 
 // How a logger turns what its probe senses into a multiple of its resolution.
 pub type Rounding = nearest | down | up | toward_zero
 
-pub data Probe { accuracy: Tolerance, resolution: Tolerance, rounding: Rounding }
+pub data Probe {
+  accuracy: Tolerance,
+  resolution: Tolerance,
+  rounding: Rounding,
+  correction: Correction = 0,
+}
+
+pub fn Probe.corrected(self, shown: Stated) -> Degrees { shown + @correction }
+
+pub fn Probe.can_correct(self, shown: Stated) -> Bool { any_stated.has(@corrected(shown)) }
 
 // Whether the logger could show `shown` when its probe senses `sensed`. It may add a calibration
 // shift after it rounds. A shift by whole steps is left out, since no reading could reveal it.
@@ -39,13 +51,15 @@ spec fn Probe.can_round(self, exact: Int, rounded: Int) -> Bool {
 
 // Returns the true temperatures that could have been logged as `shown`.
 pub fn Probe.band(self, shown: Stated) -> Band {
+  require @can_correct(shown)
   claim every sensed: Degrees {
     if @can_show(sensed, shown) {
-      result.low.units <= sensed.units - @accuracy.units
-        and sensed.units + @accuracy.units <= result.high.units
+      result.low.units <= sensed.units + @correction.units - @accuracy.units
+        and sensed.units + @correction.units + @accuracy.units <= result.high.units
     }
   }
 
+  // The logger rounded before the correction was added, so the side goes by what it showed.
   half_step = @resolution.div(2, :ceiling)
   (below, above): (Degrees, Degrees) = match @rounding {
     :nearest => (half_step, half_step)
@@ -57,7 +71,8 @@ pub fn Probe.band(self, shown: Stated) -> Band {
       (if shown <= 0 { @resolution } else { 0 }, if shown >= 0 { @resolution } else { 0 })
   }
 
-  Band { low: shown - below - @accuracy, high: shown + above + @accuracy }
+  corrected = @corrected(shown)
+  Band { low: corrected - below - @accuracy, high: corrected + above + @accuracy }
 }
 
 fn Probe.is_shifted(self, shown: Stated) -> Bool {

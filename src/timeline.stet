@@ -14,6 +14,7 @@ pub type Length = Int where 1 <= it <= max_seconds
 // Seconds since the run's start, which are negative before it.
 pub type Elapsed = Int where -max_seconds <= it <= max_seconds
 
+// `shown` is as it was logged, without the probe's correction.
 pub data Reading { at: Elapsed, shown: Stated }
 
 // All that's known of one probe's temperature during a run.
@@ -26,7 +27,8 @@ pub data Evidence {
   change_limit: ChangeLimit? = none,
 }
   where any_stated.contains(missing_limits),
-    every i in 1..readings.size { readings[i - 1].at < readings[i].at }
+    every i in 1..readings.size { readings[i - 1].at < readings[i].at },
+    every reading in readings { probe.can_correct(reading.shown) }
 
 // A reading stands from its own time until the next one, or until its interval is over.
 pub spec fn Evidence.stands(self, index: Int, second: Int) -> Bool {

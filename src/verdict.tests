@@ -64,6 +64,20 @@ test "frost that's rounded toward zero and then shifted doesn't pass" {
   expect assess(evidence, no_frost).verdict(no_frost) == :retest
 }
 
+// The probe senses -0.9, which is cut to 0. With its correction, the truth is 1.1 °C.
+test "cold that's rounded toward zero and then corrected by whole steps doesn't pass" {
+  probe = Probe { accuracy: 0, resolution: 1, rounding: :toward_zero, correction: 2 }
+  evidence = Evidence { ..evidence_of([3, 3, 0]), probe }
+  expect assess(evidence, criteria).verdict(criteria) == :retest
+}
+
+// 13 was cut from 13 to 14, so with its correction it's at least 12.4 °C.
+test "a gap doesn't pass next to an outlier that's corrected to between two steps" {
+  probe = Probe { accuracy: 0, resolution: 1, rounding: :toward_zero, correction: -0.6 }
+  found = assess(Evidence { ..evidence_of([13, none]), probe }, criteria)
+  expect found.gaps.doubts(criteria.allowance) == [:limits_contradicted]
+}
+
 test "a gap passes only if the worst that it could hide would" {
   expect verdict_of([4, 4, 4, 4, 4, none]) == :passed
   expect verdict_of([4, 4, 4, 4, none, none]) == :retest
