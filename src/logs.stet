@@ -5,11 +5,9 @@ import csv
 import json
 import time
 import ./log_format
-import ./plan { Instant, Plan, time_column }
+import ./plan { Instant, Invalid, Plan, time_column }
 import ./temperature { Degrees, Stated }
 import ./timeline { Reading }
-
-pub data Invalid { message: Text }
 
 // The readings so far, by probe. A probe has an entry once some log has had a column for it.
 pub type Logs { by_probe: Map<Text, List<Reading>> }

@@ -609,3 +609,40 @@ test "a limit on change of zero gets no verdict" with scenarios {
   message = `plan: "probes[0].max_celsius_per_minute.fall": must be more than 0 and at most 100`
   with_example(() => { expect hour.run() == refusal(message) })
 }
+
+// Runs the example with a correction for its probe "door".
+fn run_with_correction(correction: Str) -> CommandResult {
+  write_file(
+    "plan",
+    example_plan.replace(`"down"`, "\"down\", \"correction_celsius\": {correction}"),
+  )
+  run_command("plan log")
+}
+
+test "a correction is shown with its sign and no trailing zeros" with scenarios {
+  (correction, shown) =
+    each(("-0.40", "-0.4"), ("10", "+10"), ("-20.0", "-20"), ("1e-6", "+0.000001"))
+  with_example(() => {
+    sections = run_with_correction(correction).stdout.split_text("\n\n").list()
+    expect sections[1] == example_report.utf8_lossy().split_text("\n\n").list()[1]
+    expect sections[2].lines()[6] == "  Readings corrected by {shown} °C"
+  })
+}
+
+test "a correction of null or 0 leaves the report as it was" with scenarios {
+  correction = each("null", "0", "-0", "0.000")
+  with_example(() => {
+    expect run_with_correction(correction)
+      == CommandResult { exit_code: 3, stdout: example_report.utf8_lossy() }
+  })
+}
+
+test "a correction doesn't bring a logged reading into range" with scenarios {
+  with_example(() => {
+    write_file("log", "time,top,door\n2027-01-04T07:00:00Z,5,1000.1\n")
+    expect run_with_correction("-0.4") == refusal(
+      `log: line 2, column "door": "1000.1" must be empty, or a temperature from -200 to 1000`
+        + " with at most 6 decimal places"
+    )
+  })
+}

@@ -4,7 +4,7 @@ import time
 import ./change { ChangeLimit }
 import ./gaps { Allowance }
 import ./mkt
-import ./probe { Probe, Rounding, Tolerance }
+import ./probe { Correction, Probe, Rounding, Tolerance }
 import ./temperature { Band, Stated }
 import ./timeline { Elapsed, Evidence, Length, Reading, Seconds }
 import ./verdict { Criteria }
@@ -45,7 +45,10 @@ pub data PlannedProbe {
   rounding: Rounding,
   interval_seconds: Length,
   max_celsius_per_minute: ChangeLimit? = none,
+  correction_celsius: Correction? = none,
 }
+
+pub fn PlannedProbe.correction(self) -> Correction { @correction_celsius else 0 }
 
 pub type ProbeName = Text
   where not it.is_blank(), "can't be blank",
@@ -56,6 +59,9 @@ pub type Probes = List<PlannedProbe>
     has_distinct_names(it), "has two probes with one name"
 
 Plan is Json
+
+// Why the logs can't be judged by this plan.
+pub data Invalid { message: Text }
 
 fn has_distinct_names(probes: [PlannedProbe]) -> Bool {
   Set.of(probes.map(probe => probe.name)).size == probes.size
@@ -104,6 +110,7 @@ pub spec fn Plan.is_setup_of(self, planned: PlannedProbe, evidence: Evidence) ->
     and evidence.probe.accuracy == planned.accuracy_celsius
     and evidence.probe.resolution == planned.resolution_celsius
     and evidence.probe.rounding == planned.rounding
+    and evidence.probe.correction == (planned.correction_celsius else 0)
     and evidence.interval == planned.interval_seconds
     and evidence.change_limit == planned.max_celsius_per_minute
     and @missing.celsius.are(evidence.missing_limits)
@@ -113,15 +120,33 @@ spec fn Limits.are(self, band: Band) -> Bool { band.low == @low and band.high ==
 
 pub fn Plan.evidence(self, planned: PlannedProbe, take readings: List<Reading>) -> Evidence {
   proved require every i in 1..readings.size { readings[i - 1].at < readings[i].at }
-  claim @is_setup_of(planned, result) and result.readings == readings
+  claim succeeds == every reading in readings {
+    -200 <= reading.shown + (planned.correction_celsius else 0) <= 1000
+  }
+
+  claim if succeeds {
+    @is_setup_of(planned, result) and result.readings == readings
+  }
+
+  probe = Probe {
+    accuracy: planned.accuracy_celsius,
+    resolution: planned.resolution_celsius,
+    rounding: planned.rounding,
+    correction: planned.correction(),
+  }
+
+  if readings.first_where(each => not probe.can_correct(each.shown)) is some(reading) {
+    shown = reading.shown.text().without_trailing_zeros()
+    corrected = probe.corrected(reading.shown).text().without_trailing_zeros()
+    fail Invalid {
+      message: "the probe {json.quote(planned.name)} reads {shown} at {@time_at(reading.at)}, "
+        + "which is corrected to {corrected}, but must be from -200 to 1000",
+    }
+  }
 
   Evidence {
     run_length: @run_length(),
-    probe: Probe {
-      accuracy: planned.accuracy_celsius,
-      resolution: planned.resolution_celsius,
-      rounding: planned.rounding,
-    },
+    probe,
     interval: planned.interval_seconds,
     missing_limits: @missing.celsius.band(),
     readings,

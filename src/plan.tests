@@ -99,3 +99,41 @@ test "a run with a limit on change lasts 100 days at most" {
   expect change_limit_refusal(limit, "2027-04-14T08:00:01Z")
     == "a run may last 100 days at most if a probe has max_celsius_per_minute"
 }
+
+fn door_with(correction: Str) -> Text { "\"down\", \"correction_celsius\": {correction}" }
+
+fn with_correction(correction: Str) -> List<u8> {
+  example_bytes.replace(`"down"`, door_with(correction))
+}
+
+test "a correction reaches only its own probe" (correction: Correction) {
+  plan = parse(with_correction("{correction}"))
+  expect plan.evidence(plan.probes[0], []).probe.correction == 0
+  expect plan.evidence(plan.probes[1], []).probe.correction == correction
+}
+
+test "a correction that makes no sense is refused by name" {
+  correction = each(
+    "25.000001",
+    "-25.000001",
+    "0.4000001",
+    "1e-7",
+    "1e30",
+    "true",
+    `"warm"`,
+    `""`,
+    "[1]",
+    "\{}",
+  )
+  expect refusal(`"down"`, door_with(correction)).starts_with(`"probes[1].correction_celsius": `)
+}
+
+test "a reading has to be from -200 to 1000 once it's corrected, even outside the run" {
+  at: Elapsed = each(-86_400, 0, 86_400)
+  (correction, edge, beyond): (Str, Stated, Stated) =
+    each(("25", 975, 975.000001), ("-0.4", -199.6, -199.600001))
+  plan = parse(with_correction(correction))
+  expect plan.evidence(plan.probes[1], [Reading { at, shown: edge }]).readings.size == 1
+  expect plan.evidence(plan.probes[1], [Reading { at, shown: beyond }]) fails Invalid { .. }
+  expect plan.evidence(plan.probes[0], [Reading { at, shown: beyond }]).readings.size == 1
+}

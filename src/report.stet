@@ -5,6 +5,7 @@ import ./change { ChangeLimit }
 import ./excursions { SecondsRange }
 import ./gaps { Allowance, Doubt }
 import ./plan { Plan, PlannedProbe }
+import ./probe { Correction }
 import ./run { Outcome }
 import ./temperature { Band }
 import ./verdict { Assessment, Criteria, Verdict }
@@ -92,6 +93,10 @@ fn probe_section(plan: Plan, probe: PlannedProbe, found: Assessment) -> Text {
   for line in unicode.format_table(checks, []).lines() { text.add("  {line}\n") }
   text.add("  Seconds against {limits_text(criteria.storage)}: ")
   text.add("{counts.inside} inside, {counts.outside} outside, {counts.uncertain} uncertain\n")
+  if probe.correction() != 0 {
+    text.add("  Readings corrected by {signed_text(probe.correction())} °C\n")
+  }
+
   for doubt in found.gaps.doubts(criteria.allowance) { text.add("  {explain(doubt)}\n") }
   text
 }
@@ -105,6 +110,11 @@ fn change_row(plan: Plan, limit: ChangeLimit, found: Assessment) -> List<Text> {
     "allowed rise {rise}, fall {fall} °C",
     word(found.change_verdict()),
   ]
+}
+
+fn signed_text(correction: Correction) -> Text {
+  sign = if correction < 0 { "-" } else { "+" }
+  "{sign}{correction.abs().text().without_trailing_zeros()}"
 }
 
 fn seconds_text(seconds: SecondsRange) -> Text { "{seconds.least} to {seconds.most} s" }
