@@ -646,3 +646,245 @@ test "a correction doesn't bring a logged reading into range" with scenarios {
     )
   })
 }
+
+// A probe's settings, apart from its name, interval and correction.
+const tenths = `"accuracy_celsius": 0.3, "resolution_celsius": 0.1, "rounding": "nearest"`
+
+fn corrected_probe(name: Str, correction: Str?, settings: Str = tenths) -> Text {
+  field = correction.map(celsius => ", \"correction_celsius\": {celsius}") else ""
+  "\{ \"name\": \"{name}\", {settings}, \"interval_seconds\": 600{field} }"
+}
+
+// Runs from 08:00 to 08:30, with every range at 2 to 8 °C.
+// Each log is a header, and then rows like "08:20 5".
+fn run_half_hour(probes: [Text], logs: [List<Text>]) -> CommandResult {
+  limits = `{ "low": 2, "high": 8 }`
+  write_file(
+    "plan",
+    """
+      \{
+        "start": "2027-01-04T08:00:00Z", "end": "2027-01-04T08:30:00Z",
+        "mkt_constant_kelvin": 10000, "mkt_celsius": {limits}, "storage_celsius": {limits},
+        "max_warm_seconds": 0, "max_cold_seconds": 0,
+        "missing": \{ "celsius": {limits} }, "probes": [{probes.join(", ")}]
+      }
+      """,
+  )
+
+  var command = "plan"
+  for index, log in logs {
+    rows = log[1..].map(row => "2027-01-04T{row.replace(" ", ":00Z,")}\n")
+    write_file("log{index}", "{log[0]}\n{rows.join("")}")
+    command.add(" log{index}")
+  }
+
+  run_command(command)
+}
+
+test "a correction applies to its own probe alone" with scenarios {
+  probes: List<Text> = [corrected_probe("top", "-0.4"), corrected_probe("door", none)]
+  logs: List<List<Text>> = [["time,top,door", "08:00 7.8,7.8", "08:10 7.8,7.8", "08:20 7.8,7.8"]]
+  report = """
+    Run from 2027-01-04T08:00:00Z to 2027-01-04T08:30:00Z, 1800 s, MKT constant 10000 K
+
+    Probe top: PASS
+      Mean kinetic temperature  7.050000 to 7.750000 °C  allowed 2 to 8 °C  PASS
+      Too warm                  0 to 0 s                 allowed 0 s        PASS
+      Too cold                  0 to 0 s                 allowed 0 s        PASS
+      Missing                   0 s, longest gap 0 s     allowed any        PASS
+      Seconds against 2 to 8 °C: 1800 inside, 0 outside, 0 uncertain
+      Readings corrected by -0.4 °C
+
+    Probe door: RETEST
+      Mean kinetic temperature  7.450000 to 8.150000 °C  allowed 2 to 8 °C  RETEST
+      Too warm                  0 to 1800 s              allowed 0 s        RETEST
+      Too cold                  0 to 0 s                 allowed 0 s        PASS
+      Missing                   0 s, longest gap 0 s     allowed any        PASS
+      Seconds against 2 to 8 °C: 0 inside, 0 outside, 1800 uncertain
+
+    Run: RETEST
+    """
+  with_example(() => {
+    expect run_half_hour(probes, logs) == CommandResult { exit_code: 3, stdout: "{report}\n" }
+  })
+}
+
+test "a correction can make a probe fail" with scenarios {
+  settings = `"accuracy_celsius": 0.1, "resolution_celsius": 0.5, "rounding": "down"`
+  probes: List<Text> = [corrected_probe("top", "1.250", settings)]
+  logs: List<List<Text>> = [["time,top", "08:00 5.0", "08:10 7.0", "08:20 6.0"]]
+  report = """
+    Run from 2027-01-04T08:00:00Z to 2027-01-04T08:30:00Z, 1800 s, MKT constant 10000 K
+
+    Probe top: FAIL
+      Mean kinetic temperature  7.189991 to 7.889787 °C  allowed 2 to 8 °C  PASS
+      Too warm                  600 to 600 s             allowed 0 s        FAIL
+      Too cold                  0 to 0 s                 allowed 0 s        PASS
+      Missing                   0 s, longest gap 0 s     allowed any        PASS
+      Seconds against 2 to 8 °C: 1200 inside, 600 outside, 0 uncertain
+      Readings corrected by +1.25 °C
+
+    Run: FAIL
+    """
+  with_example(() => {
+    expect run_half_hour(probes, logs) == CommandResult { exit_code: 1, stdout: "{report}\n" }
+  })
+}
+
+test "the corrected readings decide whether the limits for missing ones are contradicted"
+    with scenarios {
+  probes: List<Text> = [corrected_probe("top", "-1"), corrected_probe("door", "1")]
+  logs: List<List<Text>> = [["time,top,door", "08:00 8.5,7.5", "08:10 ,", "08:20 8.5,5.0"]]
+  report = """
+    Run from 2027-01-04T08:00:00Z to 2027-01-04T08:30:00Z, 1800 s, MKT constant 10000 K
+
+    Probe top: PASS
+      Mean kinetic temperature  5.764728 to 7.900300 °C   allowed 2 to 8 °C  PASS
+      Too warm                  0 to 0 s                  allowed 0 s        PASS
+      Too cold                  0 to 0 s                  allowed 0 s        PASS
+      Missing                   600 s, longest gap 600 s  allowed any        PASS
+      Seconds against 2 to 8 °C: 1800 inside, 0 outside, 0 uncertain
+      Readings corrected by -1 °C
+
+    Probe door: FAIL
+      Mean kinetic temperature  3.847280 to 843.775788 °C  allowed 2 to 8 °C  RETEST
+      Too warm                  600 to 1200 s              allowed 0 s        FAIL
+      Too cold                  0 to 600 s                 allowed 0 s        RETEST
+      Missing                   600 s, longest gap 600 s   allowed any        RETEST
+      Seconds against 2 to 8 °C: 600 inside, 600 outside, 600 uncertain
+      Readings corrected by +1 °C
+      A reading is outside the limits for missing readings, so a gap may be too.
+
+    Run: FAIL
+    """
+  with_example(() => {
+    expect run_half_hour(probes, logs) == CommandResult { exit_code: 1, stdout: "{report}\n" }
+  })
+}
+
+test "a reading that's in two logs is corrected once, and its limit on change goes by that"
+    with scenarios {
+  settings = tenths + `, "max_celsius_per_minute": { "rise": 0.3, "fall": 0.15 }`
+  probes: List<Text> = [corrected_probe("top", "0.13", settings)]
+  logs: List<List<Text>> = [
+    ["time,top", "07:55 4.6", "08:05 4.9", "08:15 5.3"],
+    ["time,top", "08:15 5.3", "08:25 5.1", "08:35 4.7"],
+  ]
+  report = """
+    Run from 2027-01-04T08:00:00Z to 2027-01-04T08:30:00Z, 1800 s, MKT constant 10000 K
+
+    Probe top: PASS
+      Mean kinetic temperature  4.370849 to 6.061450 °C  allowed 2 to 8 °C               PASS
+      Too warm                  0 to 0 s                 allowed 0 s                     PASS
+      Too cold                  0 to 0 s                 allowed 0 s                     PASS
+      Missing                   0 s, longest gap 0 s     allowed any                     PASS
+      Change per minute         none too fast            allowed rise 0.3, fall 0.15 °C  PASS
+      Seconds against 2 to 8 °C: 1800 inside, 0 outside, 0 uncertain
+      Readings corrected by +0.13 °C
+
+    Run: PASS
+    """
+  with_example(() => {
+    expect run_half_hour(probes, logs) == CommandResult { exit_code: 0, stdout: "{report}\n" }
+  })
+}
+
+test "0 and null both mean no correction" with scenarios {
+  probes: List<Text> = [corrected_probe("top", "0"), corrected_probe("door", "null")]
+  logs: List<List<Text>> = [["time,top,door", "08:00 5,4", "08:10 5,4", "08:20 5,4"]]
+  report = """
+    Run from 2027-01-04T08:00:00Z to 2027-01-04T08:30:00Z, 1800 s, MKT constant 10000 K
+
+    Probe top: PASS
+      Mean kinetic temperature  4.650000 to 5.350000 °C  allowed 2 to 8 °C  PASS
+      Too warm                  0 to 0 s                 allowed 0 s        PASS
+      Too cold                  0 to 0 s                 allowed 0 s        PASS
+      Missing                   0 s, longest gap 0 s     allowed any        PASS
+      Seconds against 2 to 8 °C: 1800 inside, 0 outside, 0 uncertain
+
+    Probe door: PASS
+      Mean kinetic temperature  3.650000 to 4.350000 °C  allowed 2 to 8 °C  PASS
+      Too warm                  0 to 0 s                 allowed 0 s        PASS
+      Too cold                  0 to 0 s                 allowed 0 s        PASS
+      Missing                   0 s, longest gap 0 s     allowed any        PASS
+      Seconds against 2 to 8 °C: 1800 inside, 0 outside, 0 uncertain
+
+    Run: PASS
+    """
+  with_example(() => {
+    expect run_half_hour(probes, logs) == CommandResult { exit_code: 0, stdout: "{report}\n" }
+  })
+}
+
+test "the largest corrections may take readings to the ends of the scale" with scenarios {
+  probes: List<Text> = [corrected_probe("top", "25"), corrected_probe("door", "-25")]
+  logs: List<List<Text>> = [
+    ["time,top,door", "07:00 975,-175", "08:00 -20,30", "08:10 -20,30", "08:20 -20,30"],
+  ]
+  report = """
+    Run from 2027-01-04T08:00:00Z to 2027-01-04T08:30:00Z, 1800 s, MKT constant 10000 K
+
+    Probe top: PASS
+      Mean kinetic temperature  4.650000 to 5.350000 °C  allowed 2 to 8 °C  PASS
+      Too warm                  0 to 0 s                 allowed 0 s        PASS
+      Too cold                  0 to 0 s                 allowed 0 s        PASS
+      Missing                   0 s, longest gap 0 s     allowed any        PASS
+      Seconds against 2 to 8 °C: 1800 inside, 0 outside, 0 uncertain
+      Readings corrected by +25 °C
+
+    Probe door: PASS
+      Mean kinetic temperature  4.650000 to 5.350000 °C  allowed 2 to 8 °C  PASS
+      Too warm                  0 to 0 s                 allowed 0 s        PASS
+      Too cold                  0 to 0 s                 allowed 0 s        PASS
+      Missing                   0 s, longest gap 0 s     allowed any        PASS
+      Seconds against 2 to 8 °C: 1800 inside, 0 outside, 0 uncertain
+      Readings corrected by -25 °C
+
+    Run: PASS
+    """
+  with_example(() => {
+    expect run_half_hour(probes, logs) == CommandResult { exit_code: 0, stdout: "{report}\n" }
+  })
+}
+
+test "a correction above 25 gets no verdict" with scenarios {
+  probes: List<Text> = [corrected_probe("top", "25.000001")]
+  logs: List<List<Text>> = [["time,top", "08:00 5", "08:10 5", "08:20 5"]]
+  message = `plan: "probes[0].correction_celsius": must be -25 to 25`
+  with_example(() => { expect run_half_hour(probes, logs) == refusal(message) })
+}
+
+test "a reading that's corrected to below -200 gets no verdict, even outside the run"
+    with scenarios {
+  probes: List<Text> = [corrected_probe("top", none), corrected_probe("door", "-0.4")]
+  logs: List<List<Text>> = [
+    ["time,top,door", "08:00 5,5", "08:10 5,5", "08:20 5,5", "10:00 5,-199.7"],
+  ]
+  message = `the probe "door" reads -199.7 at 2027-01-04T10:00:00Z, which is corrected to -200.1,`
+    + " but must be from -200 to 1000"
+  with_example(() => { expect run_half_hour(probes, logs) == refusal(message) })
+}
+
+// A logged 0 is anything from -1 to 1. A reading of 2 in the log itself would be 2 to 3, and pass.
+test "a correction doesn't hide the side that a reading was rounded toward zero from"
+    with scenarios {
+  settings = `"accuracy_celsius": 0, "resolution_celsius": 1, "rounding": "toward_zero"`
+  probes: List<Text> = [corrected_probe("top", "2", settings)]
+  logs: List<List<Text>> = [["time,top", "08:00 0", "08:10 0", "08:20 0"]]
+  report = """
+    Run from 2027-01-04T08:00:00Z to 2027-01-04T08:30:00Z, 1800 s, MKT constant 10000 K
+
+    Probe top: RETEST
+      Mean kinetic temperature  1.000000 to 3.000000 °C  allowed 2 to 8 °C  RETEST
+      Too warm                  0 to 0 s                 allowed 0 s        PASS
+      Too cold                  0 to 1800 s              allowed 0 s        RETEST
+      Missing                   0 s, longest gap 0 s     allowed any        PASS
+      Seconds against 2 to 8 °C: 0 inside, 0 outside, 1800 uncertain
+      Readings corrected by +2 °C
+
+    Run: RETEST
+    """
+  with_example(() => {
+    expect run_half_hour(probes, logs) == CommandResult { exit_code: 3, stdout: "{report}\n" }
+  })
+}
