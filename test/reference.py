@@ -30,6 +30,9 @@ DOUBTS = [
 # How often each way of treating a limit on change has come up.
 limit_cases = Counter()
 
+# How often a correction has been refused, or has moved a reading that was rounded toward zero.
+correction_cases = Counter()
+
 
 def timestamp(second, offset_hours=0):
     zone = timezone(timedelta(hours=offset_hours))
@@ -50,6 +53,10 @@ def mkt(history, constant):
     return -constant / mean.ln() - KELVIN
 
 
+def correction_of(probe):
+    return exact(probe.get("correction_celsius") or 0)
+
+
 def allowed_at(second, probe, readings):
     """The lowest and highest true temperature at one second, or None if no reading stands."""
     latest = max((at for at in readings if at <= second), default=None)
@@ -67,7 +74,10 @@ def allowed_at(second, probe, readings):
         low, high = shown - step, shown
     else:
         low, high = -step, step
-    return low - exact(probe["accuracy_celsius"]), high + exact(probe["accuracy_celsius"])
+
+    # That's what the probe sensed, which the certificate corrects.
+    accuracy, correction = exact(probe["accuracy_celsius"]), correction_of(probe)
+    return low + correction - accuracy, high + correction + accuracy
 
 
 def bands_next_to_gaps(logged, probe, readings):
@@ -203,10 +213,12 @@ def check_probe(section, plan, length, probe, readings):
     outside = sum(b < low or a > high for a, b in bands)
     counts = f"{inside} inside, {outside} outside, {length - inside - outside} uncertain"
     verdict = worst([check[-1] for check in checks])
+    correction = correction_of(probe).normalize()
     assert [re.split("  +", line.strip()) for line in section.splitlines()] == [
         [f"Probe {probe['name']}: {verdict}"],
         *checks,
         [f"Seconds against {limits_text(plan['storage_celsius'])}: {counts}"],
+        *([[f"Readings corrected by {correction:+f} °C"]] if correction else []),
         *([doubt] for doubt in doubts),
     ]
     return verdict, doubts
@@ -283,7 +295,30 @@ def add_change_limit(rng, plan, length, probe, readings):
     return drifting
 
 
-def check_run(seed, has_change_limits=False):
+def add_correction(rng, probe, readings):
+    """Gives the probe a correction, and returns readings that are off by about as much."""
+    probe["correction_celsius"] = rng.choice(
+        [None, 0, 0.000001, -0.4, 0.5, -1, 1.25, 5, -20, 25, -25, round(rng.uniform(-25, 25), 6)]
+    )
+    correction = correction_of(probe)
+    error = rng.choice([correction, round(correction)])
+    logged = {at: shown - error for at, shown in readings.items()}
+    if rng.random() < 0.05:
+        edge = rng.choice([-200, 1000]) - rng.choice([0, correction])
+        logged[rng.choice([-1000, 1000])] = edge + rng.randint(-1, 1) * Decimal("0.000001")
+
+    if probe["rounding"] == "toward_zero" and probe["resolution_celsius"]:
+        correction_cases["sign changed"] += any(t * (t + correction) < 0 for t in logged.values())
+        correction_cases["between steps"] += correction % exact(probe["resolution_celsius"]) != 0
+    return logged
+
+
+def is_in_range(probe, readings):
+    corrected = [shown + correction_of(probe) for shown in readings.values()]
+    return all(-200 <= celsius <= 1000 for celsius in [*readings.values(), *corrected])
+
+
+def check_run(seed, has_change_limits=False, has_corrections=False):
     rng = random.Random(seed)
     length, center = rng.randint(1, 120), rng.choice([5, 5, 0, -20, -80])
     plan = random_plan(rng, length, center)
@@ -294,6 +329,8 @@ def check_run(seed, has_change_limits=False):
         readings = {at: center + Decimal(rng.randint(-spread, spread)) / 2 for at in times}
         if has_change_limits and rng.random() < 0.8:
             readings = add_change_limit(rng, plan, length, probe, readings)
+        if has_corrections and rng.random() < 0.8:
+            readings = add_correction(rng, probe, readings)
         logs[probe["name"]] = readings
 
     with open("plan.json", "w") as file:
@@ -301,7 +338,14 @@ def check_run(seed, has_change_limits=False):
 
     command = [os.environ["PROGRAM"], "plan.json", *write_logs(rng, logs)]
     result = subprocess.run(command, capture_output=True, encoding="utf-8")
+    refused = [p["name"] for p in plan["probes"] if not is_in_range(p, logs[p["name"]])]
     try:
+        if refused:
+            assert has_corrections and (result.returncode, result.stdout) == (2, "")
+            assert any(f'"{name}"' in result.stderr for name in refused)
+            correction_cases["refused"] += 1
+            return set()
+
         heading, *sections, ending = result.stdout.split("\n\n")
         times = f"{plan['start']} to {plan['end']}".replace("+00:00", "Z")
         assert heading == f"Run from {times}, {length} s, MKT constant {plan['mkt_constant_kelvin']} K"
@@ -325,3 +369,12 @@ seen = Counter(outcome for seed in range(1000) for outcome in check_run(seed, ha
 assert all(seen[outcome] >= 50 for outcome in [*EXIT_CODES, *DOUBTS]), f"too alike: {seen}"
 assert len(limit_cases) == 4 and min(limit_cases.values()) >= 50, f"too alike: {limit_cases}"
 print(seen, limit_cases)
+
+seen = Counter(
+    outcome
+    for seed in range(1000)
+    for outcome in check_run(seed, has_change_limits=seed % 2 == 1, has_corrections=True)
+)
+assert all(seen[outcome] >= 50 for outcome in [*EXIT_CODES, *DOUBTS]), f"too alike: {seen}"
+assert len(correction_cases) == 3 and min(correction_cases.values()) >= 20, correction_cases
+print(seen, correction_cases)
