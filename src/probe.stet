@@ -20,6 +20,11 @@ pub fn Probe.corrected(self, shown: Stated) -> Degrees { shown + @correction }
 
 pub fn Probe.can_correct(self, shown: Stated) -> Bool { any_stated.has(@corrected(shown)) }
 
+// Whether what the probe senses, plus its correction, is within its accuracy of the truth.
+pub spec fn Probe.is_accurate(self, sensed: Degrees, truth: Degrees) -> Bool {
+  (sensed.units + @correction.units - truth.units).abs() <= @accuracy.units
+}
+
 // Whether the logger could show `shown` when its probe senses `sensed`. It may add a calibration
 // shift after it rounds. A shift by whole steps is left out, since no reading could reveal it.
 pub spec fn Probe.can_show(self, sensed: Degrees, shown: Degrees) -> Bool {
@@ -73,6 +78,16 @@ pub fn Probe.band(self, shown: Stated) -> Band {
 
   corrected = @corrected(shown)
   Band { low: corrected - below - @accuracy, high: corrected + above + @accuracy }
+}
+
+// A correction is added once, and changes nothing else about what a reading allows.
+pub proof fn correction_moves_band(probe: Probe, shown: Stated) {
+  require probe.can_correct(shown)
+
+  spec uncorrected = Probe { ..probe, correction: 0 }.band(shown)
+
+  claim probe.band(shown).low == uncorrected.low + probe.correction
+  claim probe.band(shown).high == uncorrected.high + probe.correction
 }
 
 fn Probe.is_shifted(self, shown: Stated) -> Bool {

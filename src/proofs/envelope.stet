@@ -46,7 +46,7 @@ proof fn placing_loses_nothing(
   }
 }
 
-// Every reading allows its own face value, which is from -200 to 1000 °C. So a course that's cut
+// Every reading allows its corrected value, which is from -200 to 1000 °C. So a course that's cut
 // off at those temperatures still fits the readings, and it fits the widened gaps too.
 pub proof fn widened_gaps_are_within_reach(evidence: Evidence) {
   require evidence.change_limit is not none, not contradicts_change_limit(evidence)

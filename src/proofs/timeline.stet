@@ -8,8 +8,9 @@ pub proof fn spans_hold_every_history(evidence: Evidence, spans: [Span], history
   claim stays_within(history, spans)
 }
 
-// If the probe is as accurate as the plan says, and the cabinet kept to the limits for missing
-// readings, then the history that it really had is allowed. `sensed` is what the probe sensed.
+// If the probe, once corrected, is as accurate as the plan says, and the cabinet kept to the limits
+// for missing readings, then the history that it really had is allowed. `sensed` is what the probe
+// sensed, before any rounding or correction.
 pub proof fn the_true_history_is_allowed(
   evidence: Evidence,
   history: [Celsius],
@@ -18,7 +19,7 @@ pub proof fn the_true_history_is_allowed(
   require evidence.change_limit is none
   require history.size == evidence.run_length, sensed.size == evidence.run_length
   require every second, temperature in history {
-    (sensed[second].units - temperature.units).abs() <= evidence.probe.accuracy.units
+    evidence.probe.is_accurate(sensed[second], temperature)
   }
 
   require every second, temperature in history {
@@ -38,8 +39,7 @@ pub proof fn the_true_course_is_allowed(evidence: Evidence, course: Course, sens
   require evidence.gaps_admit(course)
   require every reading in evidence.readings {
     if evidence.counts(reading) {
-      error = sensed.at(reading.at).units - course.at(reading.at).units
-      error.abs() <= evidence.probe.accuracy.units
+      evidence.probe.is_accurate(sensed.at(reading.at), course.at(reading.at))
         and evidence.probe.can_show(sensed.at(reading.at), reading.shown)
     }
   }
@@ -47,15 +47,20 @@ pub proof fn the_true_course_is_allowed(evidence: Evidence, course: Course, sens
   claim evidence.admits(course) and evidence.allows(course.during(evidence.run_length))
 }
 
-// The history in which every reading is exactly right, and each gap is as cold as it may be.
+// The history in which every corrected reading is exactly right, and each gap is as cold as it may
+// be.
 pub spec fn Evidence.face_value(self) -> [Celsius] {
-  range_list(0, @run_length).map(second => @face_value_at(second))
+  range_list(0, @run_length).map(second => Celsius(@face_value_at(second)))
 }
 
-spec fn Evidence.face_value_at(self, second: Int) -> Celsius {
+spec fn Evidence.face_value_at(self, second: Int) -> Stated {
   index = range_list(0, @readings.size).find_where(each => @stands(each, second))
     else return @missing_limits.low
-  @readings[index].shown
+  @probe.corrected(@readings[index].shown)
+}
+
+spec fn Evidence.sensed_at(self, second: Int) -> Celsius {
+  @face_value_at(second) - @probe.correction
 }
 
 // So what's proved of every allowed history is never true just because there is none.
@@ -69,14 +74,17 @@ pub proof fn some_history_is_allowed(evidence: Evidence) {
   // Only one reading stands at a time, so the history agrees with whichever does.
   prove every second in 0..evidence.run_length {
     every index, reading in evidence.readings {
-      if evidence.stands(index, second) { history[second] == reading.shown }
+      if evidence.stands(index, second) {
+        history[second] == evidence.probe.corrected(reading.shown)
+      }
     }
   } by {
     one_reading_stands(evidence, second)
   }
 
   // A perfect probe would log it. This call also shows that the lemma's conditions can be met.
-  the_true_history_is_allowed(evidence, history, history)
+  sensed = range_list(0, evidence.run_length).map(second => evidence.sensed_at(second))
+  the_true_history_is_allowed(evidence, history, sensed)
 }
 
 pub proof fn one_reading_stands(evidence: Evidence, second: Int) {
