@@ -44,3 +44,4 @@
 - A sure failure outranks a retest, for a probe and for the run.
 - One plan's limits apply to all of its probes, except `max_celsius_per_minute`.
 - An optional field that's `null` counts as left out.
+- A number of degrees in the plan, such as a correction, may be in quotes.

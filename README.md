@@ -61,11 +61,12 @@ That prints:
 | `probes[].rounding` | `nearest`, `down`, `up` or `toward_zero`. |
 | `probes[].interval_seconds` | A reading stands until the next one, or for this long at most. All other time is missing. |
 | `probes[].max_celsius_per_minute` | Optional. How fast the probe can warm and cool. See [Limits on change](#limits-on-change). |
+| `probes[].correction_celsius` | Optional. What to add to each of the probe's readings. See [Corrections](#corrections). |
 
-With `toward_zero`, a reading's sign tells which side it was rounded from. One that isn't a multiple
-of the resolution was shifted afterward, so it may be from either side. A shift by whole steps can't
-be seen, and can make a wrong pass. So if your logger applies one after rounding toward zero, add the
-resolution to the accuracy.
+With `toward_zero`, a logged reading's sign tells which side it was rounded from. One that isn't a
+multiple of the resolution was shifted afterward, so it may be from either side. A shift by whole
+steps can't be seen, and can make a wrong pass. So give a correction in the plan, and not in the log.
+If your logger applies one itself after rounding toward zero, add the resolution to the accuracy.
 
 A swing between two readings can't be seen. So give the probe a `max_celsius_per_minute`, or else add
 what the cabinet can drift in one interval to the accuracy.
@@ -93,6 +94,27 @@ cut short.
 
 Times are whole seconds in RFC 3339, with `Z` or an offset. Temperatures are from -200 to 1000 °C,
 with at most six decimal places. Thirty million readings take about 9 seconds and 1 GB.
+
+## Corrections
+
+If a probe's calibration certificate gives a correction, put it in the plan, and leave the log as the
+logger wrote it:
+
+    "correction_celsius": -0.4
+
+It's from -25 to 25, with up to six decimal places. Leaving it out, `null` and 0 all mean no
+correction. It's added once to each of that probe's readings, however many logs hold that reading.
+The bounds, the verdicts, the limit on change and whether `missing.celsius` is contradicted all go by
+the corrected readings, and the probe's accuracy is that of those. The plan's own ranges, including
+`missing.celsius`, aren't moved. The probe's section gets one more line, after "Seconds against":
+
+    Readings corrected by -0.4 °C
+
+A reading has to be from -200 to 1000 °C both as logged and as corrected, even outside the run.
+
+With `toward_zero`, the side that a reading was rounded from still goes by what was logged. With a
+resolution of 1 and a correction of 2, a logged 0 is from 1 to 3 °C, give or take the accuracy. So
+such a probe's bounds can differ from those of a log that was corrected in a spreadsheet.
 
 ## Limits on change
 
@@ -159,20 +181,21 @@ about 18 seconds and 200 MB. A hundred days take about a minute and 650 MB.
 
 ## What's proved, and what's tested
 
-A history here has one temperature for each second. It's allowed if it agrees with the readings, and
-its gaps keep to `missing.celsius`, or to -200 to 1000 °C where that range isn't used. Where a limit
-on change is used, it's allowed if it fits the four rules above. These are proved for all inputs.
+A history here has one temperature for each second. It's allowed if it agrees with the corrected
+readings, and its gaps keep to `missing.celsius`, or to -200 to 1000 °C where that range isn't used.
+Where a limit on change is used, it's allowed if it fits the four rules above. These are proved for
+all inputs.
 
 **The verdicts** (src/verdict.stet, src/run.stet)
 
 - A run passes only if every allowed history at every probe meets the limits on MKT, warm time and
   cold time. A probe fails only if none of its allowed histories does.
 - Every allowed history's MKT, warm time and cold time are within the computed bounds.
-- The cabinet's true history is one of those allowed, if the probe is as accurate as the plan says
-  for as long as each reading stands, and the cabinet kept to `missing.celsius` in the gaps. That
-  covers a calibration shift after rounding, except one by whole steps with `toward_zero`. Where a
-  limit on change is used, the cabinet has to have kept to that too, and the probe need only be
-  accurate at the seconds of the readings that count.
+- The cabinet's true history is one of those allowed, if the corrected probe is as accurate as the
+  plan says for as long as each reading stands, and the cabinet kept to `missing.celsius` in the gaps.
+  That covers any correction in the plan. It also covers a shift that's in the log, except one by
+  whole steps with `toward_zero`. Where a limit on change is used, the cabinet has to have kept to
+  that too, and the probe need only be accurate at the seconds of the readings that count.
 - Every log allows at least one history, so no verdict holds just because there is none.
 - Exponentials are rounded outward. The logarithm is taken by searching with them, and the proof of
   the MKT's bounds covers it.
@@ -198,6 +221,12 @@ on change is used, it's allowed if it fits the four rules above. These are prove
   only if every such history would, and fails only if none would.
 - A probe is found too fast exactly when no history fits its limit and its readings. It then can't
   pass, and fails only if every history would that its log allows without the limit.
+
+**Corrections** (src/probe.stet, src/plan.stet, src/main.stet)
+
+- Each probe is judged with its own correction, or with 0 if it has none. That moves the temperatures
+  that each of its readings allows by exactly that much, however many logs hold the reading.
+- There's no verdict if a reading is outside -200 to 1000 °C, as logged or as corrected.
 
 **From the logs to the report** (src/logs.stet, src/main.stet, src/report.stet)
 
@@ -229,12 +258,13 @@ out of memory, or wait for a pipe.
   change, that includes the warm and cold times being exactly the least and the most.
 - Which reading is named as the first that's too fast.
 - That a probe whose limit on change isn't used gets just the bounds that it would without one.
+- That a probe without a correction gets the section that it got before there were any.
 - Decoding the plan's JSON, and copying its pass criteria to the code that judges by them.
 - That a probe with no column in any log is refused, and that valid files do get a verdict.
 - That a log that's cut short is refused, or gives only readings that the whole log has.
 - The words and numbers that the report prints, including the reasons for a retest, and the
   messages for refused input.
 
-On 2,000 random runs with mixed and overlapping logs, half of them drawn with limits on change,
-test/reference.py checks every line of the report and the exit code against a 50-digit model. The
-counts match exactly, and the MKT's bounds are within 0.00001 °C.
+On 3,000 random runs with mixed and overlapping logs, half of them drawn with limits on change and a
+third with corrections, test/reference.py checks every line of the report and the exit code against a
+50-digit model. The counts match exactly, and the MKT's bounds are within 0.00001 °C.
