@@ -82,9 +82,13 @@ pub proof fn some_history_is_allowed(evidence: Evidence) {
     one_reading_stands(evidence, second)
   }
 
-  // A perfect probe would log it. This call also shows that the lemma's conditions can be met.
-  sensed = range_list(0, evidence.run_length).map(second => evidence.sensed_at(second))
-  the_true_history_is_allowed(evidence, history, sensed)
+  // A probe that's off by just its correction would log it. This call also shows that the lemma's
+  // conditions can be met.
+  the_true_history_is_allowed(
+    evidence,
+    history,
+    range_list(0, evidence.run_length).map(second => evidence.sensed_at(second)),
+  )
 }
 
 pub proof fn one_reading_stands(evidence: Evidence, second: Int) {
