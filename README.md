@@ -181,21 +181,26 @@ about 18 seconds and 200 MB. A hundred days take about a minute and 650 MB.
 
 ## What's proved, and what's tested
 
-A history here has one temperature for each second. It's allowed if it agrees with the corrected
-readings, and its gaps keep to `missing.celsius`, or to -200 to 1000 °C where that range isn't used.
-Where a limit on change is used, it's allowed if it fits the four rules above. These are proved for
-all inputs.
+A *history* has one temperature for each second. A reading's *band* is the temperatures that it could
+stand for, given its probe's correction, accuracy and rounding. A history is *allowed* if it stays in
+each reading's band while that reading stands, and its gaps keep to `missing.celsius`, or to -200 to
+1000 °C where that range isn't used. Where a limit on change is used, it's allowed if it fits the four
+rules under [Limits on change](#limits-on-change) instead.
+
+The rules below are proved for all inputs, as far as [Where the proofs stop](#where-the-proofs-stop)
+says.
 
 **The verdicts** (src/verdict.stet, src/run.stet)
 
 - A run passes only if every allowed history at every probe meets the limits on MKT, warm time and
-  cold time. A probe fails only if none of its allowed histories does.
+  cold time. A probe fails only if none of its allowed histories meets them.
 - Every allowed history's MKT, warm time and cold time are within the computed bounds.
-- The cabinet's true history is one of those allowed, if the corrected probe is as accurate as the
-  plan says for as long as each reading stands, and the cabinet kept to `missing.celsius` in the gaps.
-  That covers any correction in the plan. It also covers a shift that's in the log, except one by
-  whole steps with `toward_zero`. Where a limit on change is used, the cabinet has to have kept to
-  that too, and the probe need only be accurate at the seconds of the readings that count.
+- The cabinet's true history is one of those allowed, if the plan is right about all of these:
+  - The probe's correction, accuracy and rounding. Readings may also have been shifted in the log,
+    except by whole steps with `toward_zero`.
+  - The gaps, in which the cabinet kept to `missing.celsius`.
+  - The time between readings. The cabinet kept to the limit on change, if one is used. Otherwise,
+    each reading stayed accurate for as long as it stands.
 - Every log allows at least one history, so no verdict holds just because there is none.
 - Exponentials are rounded outward. The logarithm is taken by searching with them, and the proof of
   the MKT's bounds covers it.
@@ -219,13 +224,13 @@ all inputs.
 - However a history swings between readings, if it keeps to the limit and fits the readings and the
   gaps' limits, its MKT, warm time and cold time are within the computed bounds. The probe passes
   only if every such history would, and fails only if none would.
-- A probe is found too fast exactly when no history fits its limit and its readings. It then can't
-  pass, and fails only if every history would that its log allows without the limit.
+- A probe is found too fast exactly when no history fits its limit and its readings' bands. It then
+  can't pass. It fails only if every history that's allowed without the limit fails.
 
 **Corrections** (src/probe.stet, src/plan.stet, src/main.stet)
 
-- Each probe is judged with its own correction, or with 0 if it has none. That moves the temperatures
-  that each of its readings allows by exactly that much, however many logs hold the reading.
+- Each probe is judged with its own correction, or with 0 if it has none. That moves each of its
+  readings' bands by exactly that much, however many logs hold the reading.
 - There's no verdict if a reading is outside -200 to 1000 °C, as logged or as corrected.
 
 **From the logs to the report** (src/logs.stet, src/main.stet, src/report.stet)
@@ -244,11 +249,15 @@ out of memory, or wait for a pipe.
 
 ### Where the proofs stop
 
-- They use whole numbers, and hold for any rising weight whose ratios lie between (1 - x/n)^n and
-  1 / (1 + x/n)^n (see src/mkt.stet). It's proved that there is such a weight. That the real
-  exp(-x) is one is taken from mathematics.
-- They start from the plan as it was decoded. Its ranges and other rules are checked at run time, as
-  it's read.
+- Each reading's band is proved to be wide enough. That it's no wider is only tested. The rules on
+  readings that are "surely outside", contradict `missing.celsius` or are too fast all go by that band.
+  So one that was too wide could hide such a reading, and let a probe pass that needs a retest.
+- They start from the plan as it was decoded, whose ranges and other rules are checked as it's read.
+  Decoding its JSON is only tested. So is handing over the MKT constant, the MKT and storage ranges,
+  and the limits on warm, cold and missing time to the code that judges by them.
+- They use whole numbers, so they can't name the exponential itself. They hold for any function that
+  keeps to the two inequalities in src/mkt.stet, and it's proved that there is one. That the real
+  exponential keeps to them is taken from mathematics.
 - They take CSV, timestamps and decimal numbers to mean what Stet's libraries define, and rely on
   those libraries' claims.
 
@@ -259,7 +268,6 @@ out of memory, or wait for a pipe.
 - Which reading is named as the first that's too fast.
 - That a probe whose limit on change isn't used gets just the bounds that it would without one.
 - That a probe without a correction gets the section that it got before there were any.
-- Decoding the plan's JSON, and copying its pass criteria to the code that judges by them.
 - That a probe with no column in any log is refused, and that valid files do get a verdict.
 - That a log that's cut short is refused, or gives only readings that the whole log has.
 - The words and numbers that the report prints, including the reasons for a retest, and the
