@@ -55,3 +55,54 @@ The probe has an accuracy of 0.25, rounds to the nearest 0.5, and is read every 
    none fails as too warm, even if the plan allows no missing time. And with 900 s warm allowed,
    `5, 9, 5, 5` needs a retest at a limit of 0.5 a minute, but fails at 0.1, which it contradicts,
    since the 9 is then taken to hold for 1200 s. Should these be retests?
+
+## 2027-01-07, a second review, at fbe9716
+
+**No bug found.** This one looked where the first didn't.
+
+### What was tried
+
+- 20,000 runs of a few seconds, against a new model that tries every temperature, in millionths of a
+  degree, at every second. They had many ties, every rounding, corrections, limits on change, and
+  readings at 0, -200 and 1000 °C. Verdicts, counts, contradictions and the first reading that's too
+  fast all matched exactly. The MKT's bounds were outward, by under 0.000003 °C. `stet release` in a
+  clean checkout gave a program that does the same, and prints README.md's two reports.
+- Each field of the plan left out, or given each of 40 odd values. Whatever was accepted was a valid
+  value. Plans that were doubled, nested a million deep or in UTF-16 were refused.
+- Over 30 command lines, with `-`, odd file names, swapped files and closed streams.
+- Seven signals, both while it's busy and while it waits for a log, and too little memory. None gave
+  a verdict's exit code. A pipe that paused for 70 s, or was non-blocking, was still read to its end.
+- Logs with stray quotes, lone CRs, NULs, a Ctrl-Z or a row that's commented out were refused. Times
+  in reports and messages were right with offsets in the plan, and in the years 0 to 9999.
+- Size: two million rows took a second at most, and gave one report whether in order, reversed,
+  shuffled or repeated. A hot reading at the end of a 4.4 GB log was found. 4,000 logs of 300 probes
+  took under 1 s. Thirty days of 24 probes with limits on change took 19 s, even with half of the
+  readings lost, or with the least or greatest limits.
+
+### For the owner to decide
+
+As above, these follow README.md or NOTES.md but could hurt a user. They have the same settings,
+except that no missing time is allowed.
+
+10. **Another cabinet's log can turn a failure into a pass.** With 60 s warm allowed, `25, 25, 25`
+    fails. Add a second log with the same probe name that reads `5, 5, 5`, each 10 s later, as `*.csv`
+    might. The run passes with 30 s too warm, since each 25 now stands for just 10 s. Only a limit on
+    change notices. Should two logs be refused if they overlap in time with different reading times?
+11. **A copy of a log can fill a gap.** An hour's log of `5, 5, 5` gets a retest on a two-hour run.
+    Add the same download with its offset wrong by an hour, and the run passes with "Missing 0 s".
+    Should the report name each log, with its first and last reading?
+12. **A run can pass with no reading taken during it.** With the interval given in milliseconds, as
+    1200000, one reading of 5 from a week before the start passes, with "Missing 0 s" and 3600 s
+    inside. Should the interval have a cap, or a pass need a reading from within the run?
+13. **The report leaves out what a pass rests on.** It doesn't show `missing.celsius`, or a probe's
+    accuracy, resolution, rounding or interval. So whoever signs case 12 can't see the slip. `5, 5, 5`
+    gets the very same report with an accuracy of 0, steps of 1 and an interval of 999999. Should it
+    show them, as it does the constant and the correction?
+14. **A log that's coarser than the plan says can pass.** Take an accuracy and a resolution of 0.1, and
+    an MKT of 3 to 7.2. `7.4, 7.4, 7.4` fails. Saved from a spreadsheet that shows whole degrees, it's
+    `7, 7, 7`, and passes with an MKT of 6.85 to 7.15. Should cells with fewer decimal places than the
+    resolution, all through a log, be refused?
+
+Two lesser things give no wrong verdict. A correction written as `+0.4`, the way that the report prints
+it, isn't JSON, so it gets "a syntax error at byte 516" and the field isn't named. And running out of
+memory exits with 102, which README.md's table of exit codes doesn't have.
