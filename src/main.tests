@@ -655,30 +655,52 @@ fn corrected_probe(name: Str, correction: Str?, settings: Str = tenths) -> Text 
   "\{ \"name\": \"{name}\", {settings}, \"interval_seconds\": 600{field} }"
 }
 
-// Runs from 08:00 to 08:30, with every range at 2 to 8 °C.
-// Each log is a header, and then rows like "08:20 5".
-fn run_half_hour(probes: [Text], logs: [List<Text>]) -> CommandResult {
+fn probe_read_every(interval: Int, name: Str = "top", more_fields: Str = "") -> Text {
+  """
+    \{ "name": "{name}", "accuracy_celsius": 0.25, "resolution_celsius": 0.5,
+      "rounding": "nearest", "interval_seconds": {interval}{more_fields} }
+    """
+}
+
+// A run from 08:00, whose storage and gaps are 2 to 8 °C. Each log is a header, and then rows like
+// "08:20 5" or "08:20:10 5". The logs are named log0, log1 and so on.
+data Trial {
+  logs: List<List<Text>>,
+  probes: List<Text> = [probe_read_every(1200)],
+  end: Text = "2027-01-04T09:00:00Z",
+  max_warm_seconds: Int = 0,
+}
+
+fn Trial.run(self) -> CommandResult {
   limits = `{ "low": 2, "high": 8 }`
   write_file(
     "plan",
     """
       \{
-        "start": "2027-01-04T08:00:00Z", "end": "2027-01-04T08:30:00Z",
+        "start": "2027-01-04T08:00:00Z", "end": "{@end}",
         "mkt_constant_kelvin": 10000, "mkt_celsius": {limits}, "storage_celsius": {limits},
-        "max_warm_seconds": 0, "max_cold_seconds": 0,
-        "missing": \{ "celsius": {limits} }, "probes": [{probes.join(", ")}]
+        "max_warm_seconds": {@max_warm_seconds}, "max_cold_seconds": 0,
+        "missing": \{ "celsius": {limits} }, "probes": [{@probes.join(", ")}]
       }
       """,
   )
 
   var command = "plan"
-  for index, log in logs {
-    rows = log[1..].map(row => "2027-01-04T{row.replace(" ", ":00Z,")}\n")
-    write_file("log{index}", "{log[0]}\n{rows.join("")}")
+  for index, log in @logs {
+    write_file("log{index}", "{log[0]}\n{log[1..].map(row => row_line(row)).join("")}")
     command.add(" log{index}")
   }
 
   run_command(command)
+}
+
+fn row_line(row: Str) -> Text {
+  seconds = if row.count(":") == 1 { ":00" } else { "" }
+  "2027-01-04T{row.replace(" ", "{seconds}Z,")}\n"
+}
+
+fn run_half_hour(probes: [Text], logs: [List<Text>]) -> CommandResult {
+  Trial { logs, probes, end: "2027-01-04T08:30:00Z" }.run()
 }
 
 test "a correction applies to its own probe alone" with scenarios {
@@ -886,5 +908,22 @@ test "a correction doesn't hide the side that a reading was rounded toward zero 
     """
   with_example(() => {
     expect run_half_hour(probes, logs) == CommandResult { exit_code: 3, stdout: "{report}\n" }
+  })
+}
+
+fn overlap_refusal(first: Str, second: Str) -> CommandResult {
+  refusal(
+    "{first} and {second} overlap for the probe \"top\", but share none of its reading times, "
+      + "so one may be another cabinet's log"
+  )
+}
+
+test "another cabinet's log doesn't turn a failure into a pass" with scenarios {
+  ours: List<Text> = ["time,top", "08:00 25", "08:20 25", "08:40 25"]
+  theirs: List<Text> = ["time,top", "08:00:10 5", "08:20:10 5", "08:40:10 5"]
+  with_example(() => {
+    expect Trial { logs: [ours], max_warm_seconds: 60 }.run().exit_code == 1
+    expect Trial { logs: [ours, theirs], max_warm_seconds: 60 }.run()
+      == overlap_refusal("log0", "log1")
   })
 }
