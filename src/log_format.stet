@@ -69,6 +69,25 @@ pub spec fn gives(text: [u8], plan: Plan, name: [u8], reading: Reading) -> Bool 
   any index in 1..rows.size { row_gives(rows[0], rows[index], plan, name, reading) }
 }
 
+// Whether each log has a reading of this probe that's earlier than the other's last.
+pub spec fn overlap(first: [u8], second: [u8], plan: Plan, name: [u8]) -> Bool {
+  begins_before_end_of(first, second, plan, name)
+    and begins_before_end_of(second, first, plan, name)
+}
+
+spec fn begins_before_end_of(text: [u8], other: [u8], plan: Plan, name: [u8]) -> Bool {
+  any earlier: Reading {
+    gives(text, plan, name, earlier)
+      and any later: Reading { gives(other, plan, name, later) and earlier.at < later.at }
+  }
+}
+
+pub spec fn share_a_reading(first: [u8], second: [u8], plan: Plan, name: [u8]) -> Bool {
+  any reading: Reading {
+    gives(first, plan, name, reading) and gives(second, plan, name, reading)
+  }
+}
+
 // Whether the row is blank, or has a time and nothing else but readings of the plan's probes.
 pub spec fn is_row_understood(header: [List<u8>], row: [List<u8>], plan: Plan) -> Bool {
   (every cell in row { is_empty_cell(cell) })

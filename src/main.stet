@@ -52,6 +52,19 @@ spec fn is_read_and_understood(run_plan: Plan, file: cli.File) -> Bool {
   }
 }
 
+// Whether any two logs that have been read, and that overlap for a probe, share a reading of it.
+spec fn do_overlaps_share_readings(run_plan: Plan) -> Bool {
+  every io.read_text(_, _) returned first {
+    every io.read_text(_, _) returned second {
+      every probe in run_plan.probes {
+        if log_format.overlap(first, second, run_plan, probe.name) {
+          log_format.share_a_reading(first, second, run_plan, probe.name)
+        }
+      }
+    }
+  }
+}
+
 // Whether each of the plan's probes, in order, has its own settings and just its own readings.
 spec fn is_evidence_for(run_plan: Plan, probes: [Evidence]) -> Bool {
   probes.size == run_plan.probes.size and every index, evidence in probes {
@@ -72,6 +85,7 @@ fn read_evidence(run_plan: Plan, files: [cli.File]) -> List<Evidence> {
   }
 
   claim if succeeds { is_evidence_for(run_plan, result) }
+  claim if succeeds { do_overlaps_share_readings(run_plan) }
 
   var gathered = Logs.new()
   for file in files {
@@ -102,6 +116,7 @@ fn judge_files(options: Options) -> Verdict {
       any run.judge(probes, criteria) returned outcome {
         is_evidence_for(run_plan, probes)
           and (every file in options.logs { is_read_and_understood(run_plan, file) })
+          and do_overlaps_share_readings(run_plan)
           and criteria == run_plan.criteria()
           and result == outcome.verdict
           and io.printed() == report.write(run_plan, outcome)
