@@ -9,20 +9,46 @@ import ./plan { Instant, Invalid, Plan, time_column }
 import ./temperature { Degrees, Stated }
 import ./timeline { Reading }
 
-// The readings so far, by probe. A probe has an entry once some log has had a column for it.
-pub type Logs { by_probe: Map<Text, List<Reading>> }
+// One log's readings, by probe. A probe has an entry if the log has a column for it.
+pub type ParsedLog { by_probe: Map<Text, List<Reading>> }
 
-pub fn Logs.new() -> Logs { Logs { by_probe: Map() } }
-
-pub spec fn Logs.has(self, name: Str, reading: Reading) -> Bool {
+pub spec fn ParsedLog.has(self, name: Str, reading: Reading) -> Bool {
   @by_probe.get(name) is some(logged) and logged.has(reading)
 }
 
-pub fn Logs.add(edit self, plan: Plan, text: Str) fails Invalid {
-  claim succeeds == log_format.is_understood(text, plan)
+pub spec fn any_has(logs: [ParsedLog], name: Str, reading: Reading) -> Bool {
+  any log in logs { log.has(name, reading) }
+}
 
-  // Each filled cell becomes a reading of its column's probe at its row's time, and no other
-  // reading is added or lost.
+// Whether each filled cell of the text is a reading of its column's probe at its row's time, and
+// there's no other reading.
+pub spec fn ParsedLog.is_from(self, text: Str, plan: Plan) -> Bool {
+  every name: Text {
+    every reading: Reading {
+      @has(name, reading) == log_format.gives(text, plan, name, reading)
+    }
+  }
+}
+
+pub fn parse(plan: Plan, text: Str) -> ParsedLog fails Invalid {
+  claim succeeds == log_format.is_understood(text, plan)
+  claim if succeeds { result.is_from(text, plan) }
+
+  var log = ParsedLog { by_probe: Map() }
+  log.add_rows(plan, text) catch csv.ParseError(e) { fail Invalid { message: "{e}" } }
+
+  // What's left of a cut cell can still be valid, as 4 is of 41.5, or the offset +05 of +05:30.
+  if not text.ends_with("\n") {
+    fail Invalid {
+      message: "the last line has no line break, so it may be cut short. If it's whole, add one.",
+    }
+  }
+
+  log
+}
+
+fn ParsedLog.add_rows(edit self, plan: Plan, text: Str) {
+  claim succeeds == log_format.is_table_understood(text, plan)
   claim if succeeds {
     every name: Text {
       every reading: Reading {
@@ -31,19 +57,6 @@ pub fn Logs.add(edit self, plan: Plan, text: Str) fails Invalid {
       }
     }
   }
-
-  @add_rows(plan, text) catch csv.ParseError(e) { fail Invalid { message: "{e}" } }
-
-  // What's left of a cut cell can still be valid, as 4 is of 41.5, or the offset +05 of +05:30.
-  if not text.ends_with("\n") {
-    fail Invalid {
-      message: "the last line has no line break, so it may be cut short. If it's whole, add one.",
-    }
-  }
-}
-
-fn Logs.add_rows(edit self, plan: Plan, text: Str) {
-  claim succeeds == log_format.is_table_understood(text, plan)
 
   spec table = log_format.rows_of(text)
   spec body = csv.without_bom(text, true)
@@ -83,7 +96,7 @@ fn Logs.add_rows(edit self, plan: Plan, text: Str) {
   }
 }
 
-fn Logs.add_columns(edit self, plan: Plan, names: [Text]) {
+fn ParsedLog.add_columns(edit self, plan: Plan, names: [Text]) {
   claim succeeds == every name in names {
     name == time_column or plan.probes.any(probe => probe.name == name)
   }
@@ -106,7 +119,7 @@ fn Logs.add_columns(edit self, plan: Plan, names: [Text]) {
 }
 
 // `header` and `row` are the cells as they are in the log's text.
-fn Logs.add_row(
+fn ParsedLog.add_row(
   edit self,
   plan: Plan,
   rows: csv.Reader,
@@ -185,10 +198,14 @@ fn bad_cell(rows: csv.Reader, index: Size, expected: Str) -> Invalid {
 
 // Returns a probe's readings in order of time. Downloads often overlap, so a reading that's
 // repeated exactly counts once.
-pub fn Logs.readings(self, plan: Plan, name: Str) -> List<Reading> fails Invalid {
+pub fn readings(logs: [ParsedLog], plan: Plan, name: Str) -> List<Reading> fails Invalid {
   claim succeeds
-    == (@by_probe.get(name) is some(logged) and every first in logged {
-      every second in logged { first.at != second.at or first.shown == second.shown }
+    == ((any log in logs { log.by_probe.has(name) }) and every first: Reading {
+      every second: Reading {
+        if any_has(logs, name, first) and any_has(logs, name, second) {
+          first.at != second.at or first.shown == second.shown
+        }
+      }
     })
 
   claim if succeeds {
@@ -196,15 +213,15 @@ pub fn Logs.readings(self, plan: Plan, name: Str) -> List<Reading> fails Invalid
   }
 
   claim if succeeds {
-    @by_probe.get(name) is some(logged)
-      and (every reading in logged { result.has(reading) })
-      and (every reading in result { logged.has(reading) })
+    every reading: Reading { result.has(reading) == any_has(logs, name, reading) }
   }
 
-  logged = @by_probe.get(name)
-    else fail Invalid { message: "no log has a column for the probe {json.quote(name)}" }
+  if not logs.any(log => log.by_probe.has(name)) {
+    fail Invalid { message: "no log has a column for the probe {json.quote(name)}" }
+  }
+
   var ordered = List<Reading>()
-  sorted = logged.sorted_by(each => each.at)
+  sorted = pooled(logs, name)
   for index, reading in sorted {
     // What's kept is just the readings so far, with each time once.
     invariant every later in 0..ordered.size {
@@ -222,6 +239,24 @@ pub fn Logs.readings(self, plan: Plan, name: Str) -> List<Reading> fails Invalid
   }
 
   ordered
+}
+
+// Returns every log's readings of a probe, in order of time.
+fn pooled(logs: [ParsedLog], name: Str) -> List<Reading> {
+  claim every reading: Reading { result.has(reading) == any_has(logs, name, reading) }
+  claim every later in 0..result.size {
+    every earlier in 0..later { result[earlier].at <= result[later].at }
+  }
+
+  var all = List<Reading>()
+  for index, log in logs {
+    invariant every reading: Reading { all.has(reading) == any_has(logs[..index], name, reading) }
+
+    if log.by_probe.get(name) is some(logged) { all.extend(logged) }
+  }
+
+  all.sort_by(reading => reading.at)
+  all
 }
 
 fn conflict(plan: Plan, name: Str, first: Reading, second: Reading) -> Invalid {

@@ -3,9 +3,8 @@ const example_plan: [u8] = embed "../examples/plan.json"
 // Returns what these logs hold for the probe "top". The run starts at 08:00:00Z.
 fn top_readings(texts: [Str]) -> List<(Int, Degrees)> {
   parsed = plan.parse(example_plan)
-  var logs = Logs.new()
-  for text in texts { logs.add(parsed, text) }
-  logs.readings(parsed, "top").map(reading => (Int(reading.at), Degrees(reading.shown)))
+  logs = texts.map(text => parse(parsed, text))
+  readings(logs, parsed, "top").map(reading => (Int(reading.at), Degrees(reading.shown)))
 }
 
 fn refusal(texts: [Str]) -> Text {

@@ -7,7 +7,7 @@ import cli
 import io
 import system
 import ./log_format
-import ./logs { Logs }
+import ./logs { ParsedLog }
 import ./plan { Plan }
 import ./report
 import ./run
@@ -87,20 +87,24 @@ fn read_evidence(run_plan: Plan, files: [cli.File]) -> List<Evidence> {
   claim if succeeds { is_evidence_for(run_plan, result) }
   claim if succeeds { do_overlaps_share_readings(run_plan) }
 
-  var gathered = Logs.new()
+  var gathered = List<ParsedLog>()
   for file in files {
     invariant every name: Text {
       every reading: Reading {
-        gathered.has(name, reading) == is_logged(run_plan, name, reading)
+        logs.any_has(gathered, name, reading) == is_logged(run_plan, name, reading)
       }
     }
 
     text = io.read_text(file.path()) catch e { fail Failure { message: e.unquoted() } }
-    gathered.add(run_plan, text) catch e { fail Failure { message: "{file.text()}: {e.message}" } }
+    log = logs.parse(run_plan, text) catch e {
+      fail Failure { message: "{file.text()}: {e.message}" }
+    }
+
+    gathered.push(log)
   }
 
   run_plan.probes.map(
-    probe => run_plan.evidence(probe, gathered.readings(run_plan, probe.name))
+    probe => run_plan.evidence(probe, logs.readings(gathered, run_plan, probe.name))
   ) catch e {
     fail Failure { message: e.message }
   }

@@ -10,7 +10,7 @@ spec fn is_only_time_column(names: [Text], time_index: Int) -> Bool {
     and every column, name in names { (name == time_column) == (column == time_index) }
 }
 
-spec fn Logs.has_columns(self, plan: Plan, names: [Text]) -> Bool {
+spec fn ParsedLog.has_columns(self, plan: Plan, names: [Text]) -> Bool {
   every name in names {
     name == time_column or (@by_probe.has(name) and plan.probes.any(probe => probe.name == name))
   }
