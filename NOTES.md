@@ -29,6 +29,7 @@
 12. A correction applies to its own probe alone, and once to each reading, however many logs hold
     that reading.
 13. A probe without a correction is judged and reported as if there were no such field.
+14. There's no verdict if two logs overlap for a probe and share none of its readings.
 
 ## Other rules
 

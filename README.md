@@ -87,10 +87,14 @@ of its interval. That lets probes with different intervals share a log. But an i
 lengthened for jitter hides some or all of a missed reading, which can make a pass: with readings
 every 600 s, one that's missed counts as 540 s at an interval of 660 s, and as none at 1200 s.
 
-Logs may overlap and be in any order, but two different readings of one probe at one time are
-refused. So is a column that isn't in the plan, and a probe that has no column in any log. A log has
-to end with a line break, though CSV doesn't ask for one, since otherwise its last cell may have been
-cut short.
+Logs may be in any order. Two of them *overlap* for a probe if each has a reading of it that's earlier
+than the other's last. Any two that overlap, even outside the run, must share at least one of that
+probe's reading times, or they're refused, since one may be another cabinet's. So a log that fills a
+gap in another has to include one of that log's readings too.
+
+Two different readings of one probe at one time are refused. So is a column that isn't in the plan,
+and a probe that has no column in any log. A log has to end with a line break, though CSV doesn't ask
+for one, since otherwise its last cell may have been cut short.
 
 Times are whole seconds in RFC 3339, with `Z` or an offset. Temperatures are from -200 to 1000 °C,
 with at most six decimal places. Thirty million readings take about 9 seconds and 1 GB.
@@ -233,11 +237,12 @@ says.
   readings' bands by exactly that much, however many logs hold the reading.
 - There's no verdict if a reading is outside -200 to 1000 °C, as logged or as corrected.
 
-**From the logs to the report** (src/logs.stet, src/main.stet, src/report.stet)
+**From the logs to the report** (src/logs.stet, src/overlaps.stet, src/main.stet, src/report.stet)
 
 - A log's text is accepted exactly when it's in the format above, which src/log_format.stet spells
   out. There's no verdict unless every log that's named was read and accepted, and none if a probe
   has two different readings at one time.
+- There's no verdict if two logs overlap for a probe and share none of its readings.
 - Each filled cell becomes a reading of its column's probe at its row's time. Each probe is judged
   with its own settings, on all of its own readings and no others.
 - The report has one section for each probe, in the plan's order. It's made from that probe's own
@@ -275,4 +280,5 @@ out of memory, or wait for a pipe.
 
 On 3,000 random runs with mixed and overlapping logs, half of them drawn with limits on change and a
 third with corrections, test/reference.py checks every line of the report and the exit code against a
-50-digit model. The counts match exactly, and the MKT's bounds are within 0.00001 °C.
+50-digit model. The counts match exactly, and the MKT's bounds are within 0.00001 °C. It also drops
+most readings from those logs, and checks which are then refused for overlapping.

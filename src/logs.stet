@@ -5,12 +5,13 @@ import csv
 import json
 import time
 import ./log_format
+import ./overlaps { Schedule }
 import ./plan { Instant, Invalid, Plan, time_column }
 import ./temperature { Degrees, Stated }
 import ./timeline { Reading }
 
 // One log's readings, by probe. A probe has an entry if the log has a column for it.
-pub type ParsedLog { by_probe: Map<Text, List<Reading>> }
+pub type ParsedLog { file_name: Text, by_probe: Map<Text, List<Reading>> }
 
 pub spec fn ParsedLog.has(self, name: Str, reading: Reading) -> Bool {
   @by_probe.get(name) is some(logged) and logged.has(reading)
@@ -30,11 +31,11 @@ pub spec fn ParsedLog.is_from(self, text: Str, plan: Plan) -> Bool {
   }
 }
 
-pub fn parse(plan: Plan, text: Str) -> ParsedLog fails Invalid {
+pub fn parse(plan: Plan, file_name: Str, text: Str) -> ParsedLog fails Invalid {
   claim succeeds == log_format.is_understood(text, plan)
   claim if succeeds { result.is_from(text, plan) }
 
-  var log = ParsedLog { by_probe: Map() }
+  var log = ParsedLog { file_name, by_probe: Map() }
   log.add_rows(plan, text) catch csv.ParseError(e) { fail Invalid { message: "{e}" } }
 
   // What's left of a cut cell can still be valid, as 4 is of 41.5, or the offset +05 of +05:30.
@@ -196,17 +197,21 @@ fn bad_cell(rows: csv.Reader, index: Size, expected: Str) -> Invalid {
   }
 }
 
+// Whether the logs give this probe one reading at each time, and no two of them clash.
+pub spec fn agree(logs: [ParsedLog], name: Str) -> Bool {
+  not has_clash(logs, name) and every first: Reading {
+    every second: Reading {
+      if any_has(logs, name, first) and any_has(logs, name, second) {
+        first.at != second.at or first.shown == second.shown
+      }
+    }
+  }
+}
+
 // Returns a probe's readings in order of time. Downloads often overlap, so a reading that's
 // repeated exactly counts once.
 pub fn readings(logs: [ParsedLog], plan: Plan, name: Str) -> List<Reading> fails Invalid {
-  claim succeeds
-    == ((any log in logs { log.by_probe.has(name) }) and every first: Reading {
-      every second: Reading {
-        if any_has(logs, name, first) and any_has(logs, name, second) {
-          first.at != second.at or first.shown == second.shown
-        }
-      }
-    })
+  claim succeeds == ((any log in logs { log.by_probe.has(name) }) and agree(logs, name))
 
   claim if succeeds {
     every i in 1..result.size { result[i - 1].at < result[i].at }
@@ -238,6 +243,7 @@ pub fn readings(logs: [ParsedLog], plan: Plan, name: Str) -> List<Reading> fails
     }
   }
 
+  check_overlaps(logs, name)
   ordered
 }
 
@@ -265,4 +271,64 @@ fn conflict(plan: Plan, name: Str, first: Reading, second: Reading) -> Invalid {
   Invalid {
     message: "the probe {json.quote(name)} reads both {shown[0]} and {shown[1]} at {instant}",
   }
+}
+
+// Whether each has a reading of this probe that's earlier than the other's last, and they share
+// none of its reading times.
+spec fn ParsedLog.clashes_with(self, other: ParsedLog, name: Str) -> Bool {
+  @by_probe.get(name) is some(ours)
+    and other.by_probe.get(name) is some(theirs)
+    and (any our in ours {
+      any their in theirs { our.at < their.at }
+    })
+    and (any our in ours {
+      any their in theirs { their.at < our.at }
+    })
+    and every our in ours {
+      every their in theirs { our.at != their.at }
+    }
+}
+
+spec fn has_clash(logs: [ParsedLog], name: Str) -> Bool {
+  any one in logs {
+    any other in logs { one.clashes_with(other, name) }
+  }
+}
+
+fn check_overlaps(logs: [ParsedLog], name: Str) fails Invalid {
+  claim succeeds != has_clash(logs, name)
+
+  schedules = logs.filter_map(log => log.schedule(name))
+  if overlaps.find_clash(schedules) is some((earlier, later)) {
+    prove any log in logs { log.has_schedule(name, earlier) }
+    prove any log in logs { log.has_schedule(name, later) }
+    prove every one in logs {
+      every other in logs {
+        if one.has_schedule(name, earlier) and other.has_schedule(name, later) {
+          one.clashes_with(other, name)
+        }
+      }
+    } by {
+      schedules_clash_as_logs_do(one, other, name, earlier, later)
+    }
+
+    fail Invalid {
+      message: "{earlier.file_name} and {later.file_name} overlap for the probe {json.quote(name)}, "
+        + "but share none of its reading times, so one may be another cabinet's log",
+    }
+  }
+}
+
+fn ParsedLog.schedule(self, name: Str) -> Schedule? {
+  claim if result is some(found) {
+    @has_schedule(name, found)
+  } else {
+    every reading: Reading { not @has(name, reading) }
+  }
+
+  logged = try @by_probe.get(name)
+  if logged.is_empty() { return none }
+  var times = logged.map(reading => reading.at)
+  times.sort()
+  Schedule { file_name: @file_name, times }
 }

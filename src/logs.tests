@@ -3,7 +3,7 @@ const example_plan: [u8] = embed "../examples/plan.json"
 // Returns what these logs hold for the probe "top". The run starts at 08:00:00Z.
 fn top_readings(texts: [Str]) -> List<(Int, Degrees)> {
   parsed = plan.parse(example_plan)
-  logs = texts.map(text => parse(parsed, text))
+  logs = texts.map(text => parse(parsed, "log", text))
   readings(logs, parsed, "top").map(reading => (Int(reading.at), Degrees(reading.shown)))
 }
 

@@ -89,6 +89,7 @@ fn read_evidence(run_plan: Plan, files: [cli.File]) -> List<Evidence> {
 
   var gathered = List<ParsedLog>()
   for file in files {
+    invariant every io.read_text(_, _) returned text { logs.any_is_from(gathered, text, run_plan) }
     invariant every name: Text {
       every reading: Reading {
         logs.any_has(gathered, name, reading) == is_logged(run_plan, name, reading)
@@ -96,18 +97,26 @@ fn read_evidence(run_plan: Plan, files: [cli.File]) -> List<Evidence> {
     }
 
     text = io.read_text(file.path()) catch e { fail Failure { message: e.unquoted() } }
-    log = logs.parse(run_plan, text) catch e {
+    log = logs.parse(run_plan, file.text(), text) catch e {
       fail Failure { message: "{file.text()}: {e.message}" }
     }
 
     gathered.push(log)
   }
 
-  run_plan.probes.map(
-    probe => run_plan.evidence(probe, logs.readings(gathered, run_plan, probe.name))
-  ) catch e {
-    fail Failure { message: e.message }
+  var evidence = List<Evidence>()
+  for index, probe in run_plan.probes {
+    invariant every done in 0..index { logs.agree(gathered, run_plan.probes[done].name) }
+
+    found = run_plan.evidence(probe, logs.readings(gathered, run_plan, probe.name)) catch e {
+      fail Failure { message: e.message }
+    }
+
+    evidence.push(found)
   }
+
+  proof logs.overlaps_share_readings(gathered, run_plan)
+  evidence
 }
 
 fn judge_files(options: Options) -> Verdict {

@@ -46,7 +46,7 @@ test "a change that's too fast is reported in UTC, whatever the plan's offset" w
 
 test "a second log that fills the gap makes it a pass" with scenarios {
   with_example(() => {
-    write_file("more", "time,door\n2027-01-04T09:10:00Z,5\n")
+    write_file("more", "time,door\n2027-01-04T09:00:00Z,5\n2027-01-04T09:10:00Z,5\n")
     result = run_command("plan log more")
     expect result.exit_code == 0 and result.stdout.ends_with("\nRun: PASS\n")
   })
@@ -54,7 +54,7 @@ test "a second log that fills the gap makes it a pass" with scenarios {
 
 test "one failing probe fails the run" with scenarios {
   with_example(() => {
-    write_file("more", "time,top\n2027-01-04T08:59:59Z,1.6\n")
+    write_file("more", "time,top\n2027-01-04T08:59:59Z,1.6\n2027-01-04T09:00:00Z,4.4\n")
     result = run_command("plan log more")
     expect result.exit_code == 1 and result.stdout.ends_with("\nRun: FAIL\n")
     expect result.stdout.contains("Probe top: FAIL\n")
@@ -65,10 +65,10 @@ test "one failing probe fails the run" with scenarios {
 
 test "a hot reading that's cut short doesn't make a pass" with scenarios {
   with_example(() => {
-    write_file("more", "time,door\n2027-01-04T09:10:00Z,41.5\n")
+    write_file("more", "time,door\n2027-01-04T09:00:00Z,5\n2027-01-04T09:10:00Z,41.5\n")
     expect run_command("plan log more").exit_code == 1
 
-    write_file("more", "time,door\n2027-01-04T09:10:00Z,4")
+    write_file("more", "time,door\n2027-01-04T09:00:00Z,5\n2027-01-04T09:10:00Z,4")
     expect run_command("plan log more") == refusal(
       "more: the last line has no line break, so it may be cut short. If it's whole, add one."
     )
@@ -925,5 +925,65 @@ test "another cabinet's log doesn't turn a failure into a pass" with scenarios {
     expect Trial { logs: [ours], max_warm_seconds: 60 }.run().exit_code == 1
     expect Trial { logs: [ours, theirs], max_warm_seconds: 60 }.run()
       == overlap_refusal("log0", "log1")
+  })
+}
+
+// Each log has the probe "top", and "door" where it has a second cell.
+fn run_logs(logs: [List<Text>]) -> CommandResult {
+  probes: List<Text> = [probe_read_every(1200), probe_read_every(1200, "door")]
+  Trial { logs: logs.map(rows => ["time,top,door"] + rows), probes }.run()
+}
+
+test "logs that overlap must share a reading of that probe, wherever they overlap" with scenarios {
+  ours: List<Text> = ["07:00 5,5", "07:20 ,5", "08:00 5,5", "08:20 5,5", "08:40 5,5"]
+  theirs: List<Text> = each(
+    ["08:10 5,"],
+    ["07:10 5,", "07:30 5,"],  // Before the run.
+    ["08:50 5,", "08:39:59 5,"],
+    ["07:20 5,5"],  // Our cell is empty, and only the other probe's reading is shared.
+    ["08:10 5,", "08:20 ,5"],
+  )
+  with_example(() => {
+    expect run_logs([ours, theirs]) == overlap_refusal("log0", "log1")
+    expect run_logs([theirs, ours]) == overlap_refusal("log1", "log0")
+  })
+}
+
+test "a third log doesn't vouch for two that share no reading" with scenarios {
+  with_example(() => {
+    expect run_logs([["08:00 5,", "08:40 5,"], ["08:00 5,", "08:20 5,"], ["08:20 5,", "08:50 5,"]])
+      == overlap_refusal("log0", "log2")
+  })
+}
+
+test "logs may follow one another, share a reading, or overlap only in empty cells" with scenarios {
+  probes: List<Text> = [probe_read_every(600), probe_read_every(1200, "door")]
+  logs: List<List<Text>> = [
+    ["time,top", "08:00 5", "08:10 5", "08:30 5"],
+    ["time,top", "08:10 5", "08:20 5"],
+    ["time,top", "08:40 5", "08:50 5"],
+    ["time,top,door", "07:59:50 ,4", "08:19:50 ,4", "08:39:50 ,4", "08:59:50 ,4"],
+  ]
+  report = """
+    Run from 2027-01-04T08:00:00Z to 2027-01-04T09:00:00Z, 3600 s, MKT constant 10000 K
+
+    Probe top: PASS
+      Mean kinetic temperature  4.500000 to 5.500000 °C  allowed 2 to 8 °C  PASS
+      Too warm                  0 to 0 s                 allowed 0 s        PASS
+      Too cold                  0 to 0 s                 allowed 0 s        PASS
+      Missing                   0 s, longest gap 0 s     allowed any        PASS
+      Seconds against 2 to 8 °C: 3600 inside, 0 outside, 0 uncertain
+
+    Probe door: PASS
+      Mean kinetic temperature  3.500000 to 4.500000 °C  allowed 2 to 8 °C  PASS
+      Too warm                  0 to 0 s                 allowed 0 s        PASS
+      Too cold                  0 to 0 s                 allowed 0 s        PASS
+      Missing                   0 s, longest gap 0 s     allowed any        PASS
+      Seconds against 2 to 8 °C: 3600 inside, 0 outside, 0 uncertain
+
+    Run: PASS
+    """
+  with_example(() => {
+    expect Trial { logs, probes }.run() == CommandResult { exit_code: 0, stdout: "{report}\n" }
   })
 }

@@ -5,6 +5,7 @@ The model goes second by second, and takes its exponentials and logarithms from 
 module, at 50 digits.
 """
 import functools
+import itertools
 import json
 import os
 import random
@@ -32,6 +33,9 @@ limit_cases = Counter()
 
 # How often a correction has been refused, or has moved a reading that was rounded toward zero.
 correction_cases = Counter()
+
+# How often logs that overlap have been refused.
+overlap_cases = Counter()
 
 
 def timestamp(second, offset_hours=0):
@@ -251,8 +255,8 @@ def random_plan(rng, length, center):
     }
 
 
-def write_logs(rng, logs):
-    """Deals the readings out to files that overlap, with their rows and columns in any order."""
+def deal_logs(rng, logs):
+    """Deals the readings out to tables that overlap, with their rows in any order."""
     tables = [{"time": {}} for _ in range(rng.randint(1, 3))]
     for name, readings in logs.items():
         own = rng.sample(tables, rng.randint(1, len(tables)))
@@ -262,6 +266,12 @@ def write_logs(rng, logs):
             for table in rng.sample(own, rng.randint(1, len(own))):
                 table["time"][at] = timestamp(at, offset_hours=rng.choice([0, 0, 5.5, -8]))
                 table[name][at] = str(shown)
+    return tables
+
+
+def run_program(rng, plan, tables):
+    with open("plan.json", "w") as file:
+        json.dump(plan, file)
 
     for number, table in enumerate(tables):
         columns = rng.sample(list(table), len(table))
@@ -269,7 +279,48 @@ def write_logs(rng, logs):
             print(",".join(columns), file=file)
             for at in table["time"]:
                 print(",".join(table[name].get(at, "") for name in columns), file=file)
-    return [f"{number}.csv" for number in range(len(tables))]
+
+    files = [f"{number}.csv" for number in range(len(tables))]
+    command = [os.environ["PROGRAM"], "plan.json", *files]
+    return subprocess.run(command, capture_output=True, encoding="utf-8")
+
+
+def clashes(tables):
+    """Each two tables that overlap for a probe, and share none of its reading times."""
+    for (i, ours), (j, theirs) in itertools.combinations(enumerate(tables), 2):
+        for name in sorted(ours.keys() & theirs.keys() - {"time"}):
+            pairs = list(itertools.product(ours[name], theirs[name]))
+            overlap = any(a < b for a, b in pairs) and any(b < a for a, b in pairs)
+            if overlap and not any(a == b for a, b in pairs):
+                yield name, i, j
+
+
+def share_readings(tables):
+    """Copies readings from one table to another, until no two clash."""
+    while clash := next(clashes(tables), None):
+        name, i, j = clash
+        at = next(iter(tables[i][name]))
+        tables[j]["time"][at] = tables[i]["time"][at]
+        tables[j][name][at] = tables[i][name][at]
+
+
+def check_overlaps(rng, plan, tables):
+    """Drops most of the readings, so that the tables may overlap and share none."""
+    tables = [
+        {name: {at: cell for at, cell in cells.items() if name == "time" or rng.random() < 0.2}
+         for name, cells in table.items()}
+        for table in tables
+    ]
+    result, found = run_program(rng, plan, tables), list(clashes(tables))
+    if found:
+        assert (result.returncode, result.stdout) == (2, "")
+        assert any(
+            all(word in result.stderr for word in (f'"{name}"', f"{i}.csv", f"{j}.csv"))
+            for name, i, j in found
+        )
+    else:
+        assert result.returncode in EXIT_CODES.values()
+    overlap_cases["refused" if found else "accepted"] += 1
 
 
 def add_change_limit(rng, plan, length, probe, readings):
@@ -333,11 +384,9 @@ def check_run(seed, has_change_limits=False, has_corrections=False):
             readings = add_correction(rng, probe, readings)
         logs[probe["name"]] = readings
 
-    with open("plan.json", "w") as file:
-        json.dump(plan, file)
-
-    command = [os.environ["PROGRAM"], "plan.json", *write_logs(rng, logs)]
-    result = subprocess.run(command, capture_output=True, encoding="utf-8")
+    tables = deal_logs(rng, logs)
+    share_readings(tables)
+    result = run_program(rng, plan, tables)
     refused = [p["name"] for p in plan["probes"] if not is_in_range(p, logs[p["name"]])]
     try:
         if refused:
@@ -355,6 +404,8 @@ def check_run(seed, has_change_limits=False, has_corrections=False):
         ))
         verdict = worst(verdicts)
         assert (ending, result.returncode) == (f"Run: {verdict}\n", EXIT_CODES[verdict])
+        if len(tables) > 1:
+            check_overlaps(rng, plan, tables)
     except Exception:
         print(f"seed {seed}: {plan}\n{result.stdout}{result.stderr}")
         raise
@@ -378,3 +429,6 @@ seen = Counter(
 assert all(seen[outcome] >= 50 for outcome in [*EXIT_CODES, *DOUBTS]), f"too alike: {seen}"
 assert len(correction_cases) == 3 and min(correction_cases.values()) >= 20, correction_cases
 print(seen, correction_cases)
+
+assert len(overlap_cases) == 2 and min(overlap_cases.values()) >= 200, overlap_cases
+print(overlap_cases)
