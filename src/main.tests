@@ -987,3 +987,30 @@ test "logs may follow one another, share a reading, or overlap only in empty cel
     expect Trial { logs, probes }.run() == CommandResult { exit_code: 0, stdout: "{report}\n" }
   })
 }
+
+test "one reading doesn't pass a run of 30 days" with scenarios {
+  trial = Trial { logs: [["time,top", "08:00 5"]], end: "2027-02-03T08:00:00Z" }
+  report = """
+    Run from 2027-01-04T08:00:00Z to 2027-02-03T08:00:00Z, 2592000 s, MKT constant 10000 K
+
+    Probe top: RETEST
+      Mean kinetic temperature  2.001356 to 7.999001 °C           allowed 2 to 8 °C  PASS
+      Too warm                  0 to 0 s                          allowed 0 s        PASS
+      Too cold                  0 to 0 s                          allowed 0 s        PASS
+      Missing                   2590800 s, longest gap 2590800 s  allowed 259200 s   RETEST
+      Seconds against 2 to 8 °C: 2592000 inside, 0 outside, 0 uncertain
+      More time is missing than the plan allows.
+
+    Run: RETEST
+    """
+  with_example(() => {
+    expect trial.run() == CommandResult { exit_code: 3, stdout: "{report}\n" }
+  })
+}
+
+test "losing a hot reading doesn't turn a failure into a pass" with scenarios {
+  with_example(() => {
+    expect Hour { rows: ["08:00 5", "08:20 25", "08:40 5"] }.run().exit_code == 1
+    expect Hour { rows: ["08:00 5", "08:40 5"] }.run().exit_code == 3
+  })
+}
