@@ -2,12 +2,12 @@
 import json { Json }
 import time
 import ./change { ChangeLimit }
-import ./gaps { Allowance }
+import ./gaps { Allowance, missing_seconds }
 import ./mkt
 import ./probe { Correction, Probe, Rounding, Tolerance }
 import ./temperature { Band, Stated }
 import ./timeline { Elapsed, Evidence, Length, Reading, Seconds }
-import ./verdict { Criteria }
+import ./verdict { Assessment, Criteria, assessments_judge_gaps }
 
 // The name of a log's column of timestamps.
 pub const time_column = "time"
@@ -155,3 +155,24 @@ pub fn Plan.evidence(self, planned: PlannedProbe, take readings: List<Reading>) 
 }
 
 fn Limits.band(self) -> Band { Band { low: @low, high: @high } }
+
+// A probe never passes with more than a tenth of its run missing, unless the plan gives a number
+// that allows it.
+pub proof fn no_probe_passes_on_too_little(
+  plan: Plan,
+  planned: PlannedProbe,
+  evidence: Evidence,
+  found: Assessment,
+) {
+  require plan.is_setup_of(planned, evidence), found.follows_from(evidence, plan.criteria())
+
+  claim if found.verdict(plan.criteria()) == :passed {
+    if plan.missing.max_seconds is some(limit) {
+      missing_seconds(evidence) <= limit
+    } else {
+      10 * missing_seconds(evidence) <= evidence.run_length
+    }
+  }
+
+  assessments_judge_gaps(found, evidence, plan.criteria())
+}
