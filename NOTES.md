@@ -30,6 +30,8 @@
     that reading.
 13. A probe without a correction is judged and reported as if there were no such field.
 14. There's no verdict if two logs overlap for a probe and share none of its readings.
+15. A probe never passes with more than a tenth of its run missing, unless the plan gives a number
+    that allows it.
 
 ## Other rules
 

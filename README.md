@@ -54,7 +54,8 @@ That prints:
 | `storage_celsius` | Above this range is too warm, and below it is too cold. |
 | `max_warm_seconds`, `max_cold_seconds` | The most time allowed, in all, on each side. |
 | `missing.celsius` | The range that the cabinet is assumed to stay in while readings are missing. |
-| `missing.max_seconds`, `missing.max_gap_seconds` | Optional. More missing time than this, in all or in one gap, rules out a pass. |
+| `missing.max_seconds` | Optional. More missing time than this, in all, rules out a pass. Left out or `null`, it's a tenth of the run's length, rounded down. |
+| `missing.max_gap_seconds` | Optional. A gap that's longer than this rules out a pass. |
 | `probes[].name` | The probe's column in the logs. |
 | `probes[].accuracy_celsius` | How far the probe may be from the truth, either way, up to 25. |
 | `probes[].resolution_celsius` | The step that readings are rounded to, up to 25. |
@@ -70,6 +71,10 @@ If your logger applies one itself after rounding toward zero, add the resolution
 
 A swing between two readings can't be seen. So give the probe a `max_celsius_per_minute`, or else add
 what the cabinet can drift in one interval to the accuracy.
+
+**A `missing.celsius` that's too narrow lets lost readings help a run.** Missing seconds are taken to
+be within it, so at 2 to 8 °C a lost reading of 25 counts as in range, and a failure can become a
+pass. Give the range that the cabinet could really reach, and allow no more missing time than you need.
 
 A probe's readings *contradict* `missing.celsius` if it has missing time, and one of these is surely
 outside that range: a reading that stands during the run, its last reading before a gap in the run,
@@ -210,13 +215,15 @@ says.
   the MKT's bounds covers it.
 - Seconds inside, outside and uncertain add up exactly to the run's length.
 
-**Missing time** (src/gaps.stet, src/verdict.stet)
+**Missing time** (src/gaps.stet, src/verdict.stet, src/plan.stet)
 
 - The missing seconds and the longest gap are exactly what going through the run second by second
   would find.
 - Each of these reasons for a retest is found exactly when the readings bear it out: no readings, too
   much missing, a gap that's too long, and a contradicted `missing.celsius`. A probe with one can't
   pass.
+- A probe never passes with more missing time than `missing.max_seconds`, or than a tenth of its run
+  if the plan gives no number.
 - A probe never passes with a gap next to one of its own readings that's surely outside
   `missing.celsius`.
 - A probe whose readings contradict `missing.celsius`, or cover none of the run, fails only if it
@@ -259,7 +266,8 @@ out of memory, or wait for a pipe.
   So one that was too wide could hide such a reading, and let a probe pass that needs a retest.
 - They start from the plan as it was decoded, whose ranges and other rules are checked as it's read.
   Decoding its JSON is only tested. So is handing over the MKT constant, the MKT and storage ranges,
-  and the limits on warm, cold and missing time to the code that judges by them.
+  and the limits on warm time, cold time and one gap to the code that judges by them. The limit on
+  missing time in all is proved to be no looser than the plan's, and only tested to be no tighter.
 - They use whole numbers, so they can't name the exponential itself. They hold for any function that
   keeps to the two inequalities in src/mkt.stet, and it's proved that there is one. That the real
   exponential keeps to them is taken from mathematics.
@@ -281,4 +289,4 @@ out of memory, or wait for a pipe.
 On 3,000 random runs with mixed and overlapping logs, half of them drawn with limits on change and a
 third with corrections, test/reference.py checks every line of the report and the exit code against a
 50-digit model. The counts match exactly, and the MKT's bounds are within 0.00001 °C. It also drops
-most readings from those logs, and checks which are then refused for overlapping.
+most readings from some of those logs, and checks which are then refused for overlapping.

@@ -9,8 +9,8 @@ import ./timeline {
   span_is_uniform,
 }
 
-// How much may be missing. An amount that's none has no limit.
-pub data Allowance { max_seconds: Seconds? = none, max_gap_seconds: Seconds? = none }
+// How much may be missing. Without `max_gap_seconds`, one gap may take all of that.
+pub data Allowance { max_seconds: Seconds, max_gap_seconds: Seconds? = none }
 
 pub data Gaps {
   seconds: Seconds,
@@ -132,7 +132,7 @@ fn is_outlier(evidence: Evidence, reading: Reading) -> Bool {
 pub spec fn Doubt.applies(self, evidence: Evidence, allowance: Allowance) -> Bool {
   match self {
     :no_readings => is_gap(evidence, 0, evidence.run_length)
-    :too_much_missing => allowance.max_seconds is some(limit) and missing_seconds(evidence) > limit
+    :too_much_missing => missing_seconds(evidence) > allowance.max_seconds
     :gap_too_long => allowance.max_gap_seconds is some(limit) and has_gap(evidence, limit + 1)
     :limits_contradicted => contradicts_missing_limits(evidence)
   }
@@ -141,7 +141,7 @@ pub spec fn Doubt.applies(self, evidence: Evidence, allowance: Allowance) -> Boo
 pub fn Gaps.doubts(self, allowance: Allowance) -> List<Doubt> {
   Doubt.all.filter(doubt => match doubt {
     :no_readings => @is_whole_run
-    :too_much_missing => allowance.max_seconds is some(limit) and @seconds > limit
+    :too_much_missing => @seconds > allowance.max_seconds
     :gap_too_long => allowance.max_gap_seconds is some(limit) and @longest > limit
     :limits_contradicted => @are_limits_contradicted
   })

@@ -100,13 +100,14 @@ test "the report gives the limits on missing time, and each one that's broken" w
     row = "Missing 600 s, longest gap 600 s allowed"
     too_much = "More time is missing than the plan allows."
     too_long = "A gap is longer than the plan allows."
-    expect top_lines("") == ["Probe top: PASS", "{row} any PASS"]
+    expect top_lines("") == ["Probe top: PASS", "{row} 720 s PASS"]
     expect top_lines(`, "max_seconds": 600`) == ["Probe top: PASS", "{row} 600 s PASS"]
-    expect top_lines(`, "max_gap_seconds": 600`) == ["Probe top: PASS", "{row} any, gap 600 s PASS"]
+    expect top_lines(`, "max_gap_seconds": 600`)
+      == ["Probe top: PASS", "{row} 720 s, gap 600 s PASS"]
     expect top_lines(`, "max_seconds": 599`)
       == ["Probe top: RETEST", "{row} 599 s RETEST", too_much]
     expect top_lines(`, "max_gap_seconds": 599`)
-      == ["Probe top: RETEST", "{row} any, gap 599 s RETEST", too_long]
+      == ["Probe top: RETEST", "{row} 720 s, gap 599 s RETEST", too_long]
     expect top_lines(`, "max_seconds": 0, "max_gap_seconds": 0`)
       == ["Probe top: RETEST", "{row} 0 s, gap 0 s RETEST", too_much, too_long]
   })
@@ -186,7 +187,7 @@ data Hour {
   limits: (Int, Int) = (2, 8),
   max_warm_seconds: Int = 0,
   max_cold_seconds: Int = 0,
-  missing: Text = `{ "celsius": { "low": 2, "high": 8 } }`,
+  missing: Text = `{ "celsius": { "low": 2, "high": 8 }, "max_seconds": 3600 }`,
   probes: List<Text> = ["top"],
   interval: Int = 1200,
   change_limits: List<(Degrees, Degrees)> = [],
@@ -235,7 +236,7 @@ test "a gap at the run's edge doesn't pass next to a reading of 25 °C" with sce
       Mean kinetic temperature  1.409085 to 843.775788 °C   allowed 2 to 8 °C  RETEST
       Too warm                  0 to 1200 s                 allowed 0 s        RETEST
       Too cold                  0 to 1200 s                 allowed 0 s        RETEST
-      Missing                   1200 s, longest gap 1200 s  allowed any        RETEST
+      Missing                   1200 s, longest gap 1200 s  allowed 3600 s     RETEST
       Seconds against 2 to 8 °C: 2400 inside, 0 outside, 1200 uncertain
       A reading is outside the limits for missing readings, so a gap may be too.
 
@@ -259,14 +260,14 @@ test "a gap isn't doubted for another probe's reading, or one beyond a logged ed
       Mean kinetic temperature  3.749277 to 6.419642 °C     allowed 2 to 8 °C  PASS
       Too warm                  0 to 0 s                    allowed 1200 s     PASS
       Too cold                  0 to 0 s                    allowed 0 s        PASS
-      Missing                   1200 s, longest gap 1200 s  allowed any        PASS
+      Missing                   1200 s, longest gap 1200 s  allowed 3600 s     PASS
       Seconds against 2 to 8 °C: 3600 inside, 0 outside, 0 uncertain
 
     Probe door: PASS
       Mean kinetic temperature  6.013466 to 7.009564 °C  allowed 2 to 8 °C  PASS
       Too warm                  1200 to 1200 s           allowed 1200 s     PASS
       Too cold                  0 to 0 s                 allowed 0 s        PASS
-      Missing                   0 s, longest gap 0 s     allowed any        PASS
+      Missing                   0 s, longest gap 0 s     allowed 3600 s     PASS
       Seconds against 2 to 8 °C: 2400 inside, 1200 outside, 0 uncertain
 
     Run: PASS
@@ -321,7 +322,7 @@ test "a good freezer doesn't fail on limits for missing readings that it contrad
       Mean kinetic temperature  -23.061922 to 843.775788 °C  allowed -25 to -15 °C  RETEST
       Too warm                  0 to 1200 s                  allowed 0 s            RETEST
       Too cold                  0 to 1200 s                  allowed 0 s            RETEST
-      Missing                   1200 s, longest gap 1200 s   allowed any            RETEST
+      Missing                   1200 s, longest gap 1200 s   allowed 3600 s         RETEST
       Seconds against -25 to -15 °C: 2400 inside, 0 outside, 1200 uncertain
       A reading is outside the limits for missing readings, so a gap may be too.
 
@@ -338,7 +339,7 @@ test "a probe with no readings doesn't fail on the limits for missing ones" with
       Mean kinetic temperature  -200.000000 to 1000.000000 °C  allowed -25 to -15 °C  RETEST
       Too warm                  0 to 3600 s                    allowed 0 s            RETEST
       Too cold                  0 to 3600 s                    allowed 0 s            RETEST
-      Missing                   3600 s, longest gap 3600 s     allowed any            RETEST
+      Missing                   3600 s, longest gap 3600 s     allowed 3600 s         RETEST
       Seconds against -25 to -15 °C: 0 inside, 0 outside, 3600 uncertain
       No reading covers any of the run.
 
@@ -355,7 +356,7 @@ test "a probe still fails if it would whatever happened in its gaps" with scenar
       Mean kinetic temperature  12.835218 to 965.354130 °C  allowed 2 to 8 °C  FAIL
       Too warm                  2400 to 3600 s              allowed 0 s        FAIL
       Too cold                  0 to 1200 s                 allowed 0 s        RETEST
-      Missing                   1200 s, longest gap 1200 s  allowed any        RETEST
+      Missing                   1200 s, longest gap 1200 s  allowed 3600 s     RETEST
       Seconds against 2 to 8 °C: 0 inside, 2400 outside, 1200 uncertain
       A reading is outside the limits for missing readings, so a gap may be too.
 
@@ -369,7 +370,7 @@ const wide_gaps = `{ "celsius": { "low": -5, "high": 43 } }`
 test "a lost reading needn't stop a probe with a limit on change from passing" with scenarios {
   hour = Hour {
     rows: ["08:00 5", "08:10 5", "08:20 5", "08:40 5", "08:50 5", "09:00 5"],
-    missing: `{ "celsius": { "low": -5, "high": 43 }, "max_gap_seconds": 600 }`,
+    missing: `{ "celsius": { "low": -5, "high": 43 }, "max_seconds": 600, "max_gap_seconds": 600 }`,
     interval: 600,
     change_limits: [(0.3, 0.15)],
   }
@@ -381,7 +382,7 @@ test "a lost reading needn't stop a probe with a limit on change from passing" w
       Mean kinetic temperature  3.846793 to 6.180324 °C   allowed 2 to 8 °C               PASS
       Too warm                  0 to 0 s                  allowed 0 s                     PASS
       Too cold                  0 to 0 s                  allowed 0 s                     PASS
-      Missing                   600 s, longest gap 600 s  allowed any, gap 600 s          PASS
+      Missing                   600 s, longest gap 600 s  allowed 600 s, gap 600 s        PASS
       Change per minute         none too fast             allowed rise 0.3, fall 0.15 °C  PASS
       Seconds against 2 to 8 °C: 3600 inside, 0 outside, 0 uncertain
 
@@ -408,7 +409,7 @@ test "a peak between readings is counted only for the probe with a limit on chan
       Mean kinetic temperature  4.310381 to 7.154619 °C  allowed 2 to 8 °C              PASS
       Too warm                  0 to 747 s               allowed 0 s                    RETEST
       Too cold                  0 to 0 s                 allowed 0 s                    PASS
-      Missing                   0 s, longest gap 0 s     allowed any                    PASS
+      Missing                   0 s, longest gap 0 s     allowed 360 s                  PASS
       Change per minute         none too fast            allowed rise 0.6, fall 0.3 °C  PASS
       Seconds against 2 to 8 °C: 2853 inside, 0 outside, 747 uncertain
 
@@ -416,7 +417,7 @@ test "a peak between readings is counted only for the probe with a limit on chan
       Mean kinetic temperature  5.222116 to 6.221700 °C  allowed 2 to 8 °C  PASS
       Too warm                  0 to 0 s                 allowed 0 s        PASS
       Too cold                  0 to 0 s                 allowed 0 s        PASS
-      Missing                   0 s, longest gap 0 s     allowed any        PASS
+      Missing                   0 s, longest gap 0 s     allowed 360 s      PASS
       Seconds against 2 to 8 °C: 3600 inside, 0 outside, 0 uncertain
 
     Run: RETEST
@@ -441,7 +442,7 @@ test "a probe with a limit on change fails if every history is too warm for too 
       Mean kinetic temperature  6.333372 to 9.091768 °C  allowed 2 to 8 °C              RETEST
       Too warm                  942 to 2026 s            allowed 600 s                  FAIL
       Too cold                  0 to 225 s               allowed 0 s                    RETEST
-      Missing                   0 s, longest gap 0 s     allowed any                    PASS
+      Missing                   0 s, longest gap 0 s     allowed 360 s                  PASS
       Change per minute         none too fast            allowed rise 0.5, fall 0.4 °C  PASS
       Seconds against 2 to 8 °C: 1574 inside, 942 outside, 1084 uncertain
 
@@ -469,7 +470,7 @@ test "readings that aren't neighbors can be too fast, and a change that just fit
       Mean kinetic temperature  5.578582 to 6.578026 °C           allowed 2 to 8 °C               PASS
       Too warm                  0 to 0 s                          allowed 0 s                     PASS
       Too cold                  0 to 0 s                          allowed 0 s                     PASS
-      Missing                   0 s, longest gap 0 s              allowed any                     PASS
+      Missing                   0 s, longest gap 0 s              allowed 360 s                   PASS
       Change per minute         too fast at 2027-01-04T08:30:00Z  allowed rise 0.06, fall 0.3 °C  RETEST
       Seconds against 2 to 8 °C: 3600 inside, 0 outside, 0 uncertain
 
@@ -477,7 +478,7 @@ test "readings that aren't neighbors can be too fast, and a change that just fit
       Mean kinetic temperature  6.061820 to 7.305325 °C  allowed 2 to 8 °C               PASS
       Too warm                  0 to 0 s                 allowed 0 s                     PASS
       Too cold                  0 to 0 s                 allowed 0 s                     PASS
-      Missing                   0 s, longest gap 0 s     allowed any                     PASS
+      Missing                   0 s, longest gap 0 s     allowed 360 s                   PASS
       Change per minute         none too fast            allowed rise 0.3, fall 0.06 °C  PASS
       Seconds against 2 to 8 °C: 3600 inside, 0 outside, 0 uncertain
 
@@ -506,7 +507,7 @@ test "only the nearest reading on each side of the run counts for the limit on c
       Mean kinetic temperature  4.125495 to 6.261335 °C  allowed 2 to 8 °C              PASS
       Too warm                  0 to 0 s                 allowed 0 s                    PASS
       Too cold                  0 to 0 s                 allowed 0 s                    PASS
-      Missing                   0 s, longest gap 0 s     allowed any                    PASS
+      Missing                   0 s, longest gap 0 s     allowed 360 s                  PASS
       Change per minute         none too fast            allowed rise 0.3, fall 0.3 °C  PASS
       Seconds against 2 to 8 °C: 3600 inside, 0 outside, 0 uncertain
 
@@ -514,7 +515,7 @@ test "only the nearest reading on each side of the run counts for the limit on c
       Mean kinetic temperature  4.500000 to 5.500000 °C           allowed 2 to 8 °C              PASS
       Too warm                  0 to 0 s                          allowed 0 s                    PASS
       Too cold                  0 to 0 s                          allowed 0 s                    PASS
-      Missing                   0 s, longest gap 0 s              allowed any                    PASS
+      Missing                   0 s, longest gap 0 s              allowed 360 s                  PASS
       Change per minute         too fast at 2027-01-04T09:05:00Z  allowed rise 0.3, fall 0.3 °C  RETEST
       Seconds against 2 to 8 °C: 3600 inside, 0 outside, 0 uncertain
 
@@ -541,7 +542,7 @@ test "a gap keeps to the limit on change, whether or not its own limits are cont
       Mean kinetic temperature  2.472244 to 7.624715 °C     allowed 2 to 8 °C              PASS
       Too warm                  0 to 547 s                  allowed 1800 s                 PASS
       Too cold                  0 to 547 s                  allowed 600 s                  PASS
-      Missing                   1800 s, longest gap 1800 s  allowed any                    PASS
+      Missing                   1800 s, longest gap 1800 s  allowed 3600 s                 PASS
       Change per minute         none too fast               allowed rise 0.6, fall 0.6 °C  PASS
       Seconds against 2 to 8 °C: 3053 inside, 0 outside, 547 uncertain
 
@@ -549,7 +550,7 @@ test "a gap keeps to the limit on change, whether or not its own limits are cont
       Mean kinetic temperature  7.947974 to 12.935396 °C    allowed 2 to 8 °C              RETEST
       Too warm                  1698 to 3349 s              allowed 1800 s                 RETEST
       Too cold                  0 to 0 s                    allowed 600 s                  PASS
-      Missing                   1200 s, longest gap 1200 s  allowed any                    RETEST
+      Missing                   1200 s, longest gap 1200 s  allowed 3600 s                 RETEST
       Change per minute         none too fast               allowed rise 0.6, fall 0.3 °C  PASS
       Seconds against 2 to 8 °C: 251 inside, 1698 outside, 1651 uncertain
       A reading is outside the limits for missing readings, so a gap may be too.
@@ -578,7 +579,7 @@ test "a gap's limits can be out of reach, and a probe that covers nothing doesn'
       Mean kinetic temperature  8.127285 to 8.747570 °C   allowed 2 to 8 °C                FAIL
       Too warm                  1999 to 3600 s            allowed 3600 s                   PASS
       Too cold                  0 to 0 s                  allowed 0 s                      PASS
-      Missing                   600 s, longest gap 600 s  allowed any                      RETEST
+      Missing                   600 s, longest gap 600 s  allowed 3600 s                   RETEST
       Change per minute         none too fast             allowed rise 0.03, fall 0.03 °C  PASS
       Seconds against 2 to 8 °C: 0 inside, 1999 outside, 1601 uncertain
       A reading is outside the limits for missing readings, so a gap may be too.
@@ -587,7 +588,7 @@ test "a gap's limits can be out of reach, and a probe that covers nothing doesn'
       Mean kinetic temperature  -200.000000 to 1000.000000 °C  allowed 2 to 8 °C                RETEST
       Too warm                  0 to 3600 s                    allowed 3600 s                   PASS
       Too cold                  0 to 3600 s                    allowed 0 s                      RETEST
-      Missing                   3600 s, longest gap 3600 s     allowed any                      RETEST
+      Missing                   3600 s, longest gap 3600 s     allowed 3600 s                   RETEST
       Change per minute         none too fast                  allowed rise 0.03, fall 0.03 °C  PASS
       Seconds against 2 to 8 °C: 0 inside, 0 outside, 3600 uncertain
       No reading covers any of the run.
@@ -669,9 +670,11 @@ data Trial {
   probes: List<Text> = [probe_read_every(1200)],
   end: Text = "2027-01-04T09:00:00Z",
   max_warm_seconds: Int = 0,
+  max_missing_seconds: Text? = none,
 }
 
 fn Trial.run(self) -> CommandResult {
+  max_missing = @max_missing_seconds.map(seconds => ", \"max_seconds\": {seconds}") else ""
   limits = `{ "low": 2, "high": 8 }`
   write_file(
     "plan",
@@ -680,7 +683,7 @@ fn Trial.run(self) -> CommandResult {
         "start": "2027-01-04T08:00:00Z", "end": "{@end}",
         "mkt_constant_kelvin": 10000, "mkt_celsius": {limits}, "storage_celsius": {limits},
         "max_warm_seconds": {@max_warm_seconds}, "max_cold_seconds": 0,
-        "missing": \{ "celsius": {limits} }, "probes": [{@probes.join(", ")}]
+        "missing": \{ "celsius": {limits}{max_missing} }, "probes": [{@probes.join(", ")}]
       }
       """,
   )
@@ -699,8 +702,12 @@ fn row_line(row: Str) -> Text {
   "2027-01-04T{row.replace(" ", "{seconds}Z,")}\n"
 }
 
-fn run_half_hour(probes: [Text], logs: [List<Text>]) -> CommandResult {
-  Trial { logs, probes, end: "2027-01-04T08:30:00Z" }.run()
+fn run_half_hour(
+  probes: [Text],
+  logs: [List<Text>],
+  max_missing_seconds: Str? = none,
+) -> CommandResult {
+  Trial { logs, probes, end: "2027-01-04T08:30:00Z", max_missing_seconds }.run()
 }
 
 test "a correction applies to its own probe alone" with scenarios {
@@ -713,7 +720,7 @@ test "a correction applies to its own probe alone" with scenarios {
       Mean kinetic temperature  7.050000 to 7.750000 °C  allowed 2 to 8 °C  PASS
       Too warm                  0 to 0 s                 allowed 0 s        PASS
       Too cold                  0 to 0 s                 allowed 0 s        PASS
-      Missing                   0 s, longest gap 0 s     allowed any        PASS
+      Missing                   0 s, longest gap 0 s     allowed 180 s      PASS
       Seconds against 2 to 8 °C: 1800 inside, 0 outside, 0 uncertain
       Readings corrected by -0.4 °C
 
@@ -721,7 +728,7 @@ test "a correction applies to its own probe alone" with scenarios {
       Mean kinetic temperature  7.450000 to 8.150000 °C  allowed 2 to 8 °C  RETEST
       Too warm                  0 to 1800 s              allowed 0 s        RETEST
       Too cold                  0 to 0 s                 allowed 0 s        PASS
-      Missing                   0 s, longest gap 0 s     allowed any        PASS
+      Missing                   0 s, longest gap 0 s     allowed 180 s      PASS
       Seconds against 2 to 8 °C: 0 inside, 0 outside, 1800 uncertain
 
     Run: RETEST
@@ -742,7 +749,7 @@ test "a correction can make a probe fail" with scenarios {
       Mean kinetic temperature  7.189991 to 7.889787 °C  allowed 2 to 8 °C  PASS
       Too warm                  600 to 600 s             allowed 0 s        FAIL
       Too cold                  0 to 0 s                 allowed 0 s        PASS
-      Missing                   0 s, longest gap 0 s     allowed any        PASS
+      Missing                   0 s, longest gap 0 s     allowed 180 s      PASS
       Seconds against 2 to 8 °C: 1200 inside, 600 outside, 0 uncertain
       Readings corrected by +1.25 °C
 
@@ -764,7 +771,7 @@ test "the corrected readings decide whether the limits for missing ones are cont
       Mean kinetic temperature  5.764728 to 7.900300 °C   allowed 2 to 8 °C  PASS
       Too warm                  0 to 0 s                  allowed 0 s        PASS
       Too cold                  0 to 0 s                  allowed 0 s        PASS
-      Missing                   600 s, longest gap 600 s  allowed any        PASS
+      Missing                   600 s, longest gap 600 s  allowed 600 s      PASS
       Seconds against 2 to 8 °C: 1800 inside, 0 outside, 0 uncertain
       Readings corrected by -1 °C
 
@@ -772,7 +779,7 @@ test "the corrected readings decide whether the limits for missing ones are cont
       Mean kinetic temperature  3.847280 to 843.775788 °C  allowed 2 to 8 °C  RETEST
       Too warm                  600 to 1200 s              allowed 0 s        FAIL
       Too cold                  0 to 600 s                 allowed 0 s        RETEST
-      Missing                   600 s, longest gap 600 s   allowed any        RETEST
+      Missing                   600 s, longest gap 600 s   allowed 600 s      RETEST
       Seconds against 2 to 8 °C: 600 inside, 600 outside, 600 uncertain
       Readings corrected by +1 °C
       A reading is outside the limits for missing readings, so a gap may be too.
@@ -780,7 +787,8 @@ test "the corrected readings decide whether the limits for missing ones are cont
     Run: FAIL
     """
   with_example(() => {
-    expect run_half_hour(probes, logs) == CommandResult { exit_code: 1, stdout: "{report}\n" }
+    expect run_half_hour(probes, logs, max_missing_seconds: "600")
+      == CommandResult { exit_code: 1, stdout: "{report}\n" }
   })
 }
 
@@ -799,7 +807,7 @@ test "a reading that's in two logs is corrected once, and its limit on change go
       Mean kinetic temperature  4.370849 to 6.061450 °C  allowed 2 to 8 °C               PASS
       Too warm                  0 to 0 s                 allowed 0 s                     PASS
       Too cold                  0 to 0 s                 allowed 0 s                     PASS
-      Missing                   0 s, longest gap 0 s     allowed any                     PASS
+      Missing                   0 s, longest gap 0 s     allowed 180 s                   PASS
       Change per minute         none too fast            allowed rise 0.3, fall 0.15 °C  PASS
       Seconds against 2 to 8 °C: 1800 inside, 0 outside, 0 uncertain
       Readings corrected by +0.13 °C
@@ -821,14 +829,14 @@ test "0 and null both mean no correction" with scenarios {
       Mean kinetic temperature  4.650000 to 5.350000 °C  allowed 2 to 8 °C  PASS
       Too warm                  0 to 0 s                 allowed 0 s        PASS
       Too cold                  0 to 0 s                 allowed 0 s        PASS
-      Missing                   0 s, longest gap 0 s     allowed any        PASS
+      Missing                   0 s, longest gap 0 s     allowed 180 s      PASS
       Seconds against 2 to 8 °C: 1800 inside, 0 outside, 0 uncertain
 
     Probe door: PASS
       Mean kinetic temperature  3.650000 to 4.350000 °C  allowed 2 to 8 °C  PASS
       Too warm                  0 to 0 s                 allowed 0 s        PASS
       Too cold                  0 to 0 s                 allowed 0 s        PASS
-      Missing                   0 s, longest gap 0 s     allowed any        PASS
+      Missing                   0 s, longest gap 0 s     allowed 180 s      PASS
       Seconds against 2 to 8 °C: 1800 inside, 0 outside, 0 uncertain
 
     Run: PASS
@@ -850,7 +858,7 @@ test "the largest corrections may take readings to the ends of the scale" with s
       Mean kinetic temperature  4.650000 to 5.350000 °C  allowed 2 to 8 °C  PASS
       Too warm                  0 to 0 s                 allowed 0 s        PASS
       Too cold                  0 to 0 s                 allowed 0 s        PASS
-      Missing                   0 s, longest gap 0 s     allowed any        PASS
+      Missing                   0 s, longest gap 0 s     allowed 180 s      PASS
       Seconds against 2 to 8 °C: 1800 inside, 0 outside, 0 uncertain
       Readings corrected by +25 °C
 
@@ -858,7 +866,7 @@ test "the largest corrections may take readings to the ends of the scale" with s
       Mean kinetic temperature  4.650000 to 5.350000 °C  allowed 2 to 8 °C  PASS
       Too warm                  0 to 0 s                 allowed 0 s        PASS
       Too cold                  0 to 0 s                 allowed 0 s        PASS
-      Missing                   0 s, longest gap 0 s     allowed any        PASS
+      Missing                   0 s, longest gap 0 s     allowed 180 s      PASS
       Seconds against 2 to 8 °C: 1800 inside, 0 outside, 0 uncertain
       Readings corrected by -25 °C
 
@@ -900,7 +908,7 @@ test "a correction doesn't hide the side that a reading was rounded toward zero 
       Mean kinetic temperature  1.000000 to 3.000000 °C  allowed 2 to 8 °C  RETEST
       Too warm                  0 to 0 s                 allowed 0 s        PASS
       Too cold                  0 to 1800 s              allowed 0 s        RETEST
-      Missing                   0 s, longest gap 0 s     allowed any        PASS
+      Missing                   0 s, longest gap 0 s     allowed 180 s      PASS
       Seconds against 2 to 8 °C: 0 inside, 0 outside, 1800 uncertain
       Readings corrected by +2 °C
 
@@ -971,14 +979,14 @@ test "logs may follow one another, share a reading, or overlap only in empty cel
       Mean kinetic temperature  4.500000 to 5.500000 °C  allowed 2 to 8 °C  PASS
       Too warm                  0 to 0 s                 allowed 0 s        PASS
       Too cold                  0 to 0 s                 allowed 0 s        PASS
-      Missing                   0 s, longest gap 0 s     allowed any        PASS
+      Missing                   0 s, longest gap 0 s     allowed 360 s      PASS
       Seconds against 2 to 8 °C: 3600 inside, 0 outside, 0 uncertain
 
     Probe door: PASS
       Mean kinetic temperature  3.500000 to 4.500000 °C  allowed 2 to 8 °C  PASS
       Too warm                  0 to 0 s                 allowed 0 s        PASS
       Too cold                  0 to 0 s                 allowed 0 s        PASS
-      Missing                   0 s, longest gap 0 s     allowed any        PASS
+      Missing                   0 s, longest gap 0 s     allowed 360 s      PASS
       Seconds against 2 to 8 °C: 3600 inside, 0 outside, 0 uncertain
 
     Run: PASS
@@ -1010,7 +1018,79 @@ test "one reading doesn't pass a run of 30 days" with scenarios {
 
 test "losing a hot reading doesn't turn a failure into a pass" with scenarios {
   with_example(() => {
-    expect Hour { rows: ["08:00 5", "08:20 25", "08:40 5"] }.run().exit_code == 1
-    expect Hour { rows: ["08:00 5", "08:40 5"] }.run().exit_code == 3
+    expect Trial { logs: [["time,top", "08:00 5", "08:20 25", "08:40 5"]] }.run().exit_code == 1
+    expect Trial { logs: [["time,top", "08:00 5", "08:40 5"]] }.run().exit_code == 3
+  })
+}
+
+test "a tenth of the run may be missing, rounded down" with scenarios {
+  trial = Trial {
+    logs: [["time,top,door,back", "08:00 5,5,5"]],
+    probes: [
+      probe_read_every(3249),
+      probe_read_every(3248, "door"),
+      probe_read_every(7200, "back"),
+    ],
+    end: "2027-01-04T09:00:09Z",
+  }
+
+  report = """
+    Run from 2027-01-04T08:00:00Z to 2027-01-04T09:00:09Z, 3609 s, MKT constant 10000 K
+
+    Probe top: PASS
+      Mean kinetic temperature  4.282511 to 5.786115 °C   allowed 2 to 8 °C  PASS
+      Too warm                  0 to 0 s                  allowed 0 s        PASS
+      Too cold                  0 to 0 s                  allowed 0 s        PASS
+      Missing                   360 s, longest gap 360 s  allowed 360 s      PASS
+      Seconds against 2 to 8 °C: 3609 inside, 0 outside, 0 uncertain
+
+    Probe door: RETEST
+      Mean kinetic temperature  4.281899 to 5.786896 °C   allowed 2 to 8 °C  PASS
+      Too warm                  0 to 0 s                  allowed 0 s        PASS
+      Too cold                  0 to 0 s                  allowed 0 s        PASS
+      Missing                   361 s, longest gap 361 s  allowed 360 s      RETEST
+      Seconds against 2 to 8 °C: 3609 inside, 0 outside, 0 uncertain
+      More time is missing than the plan allows.
+
+    Probe back: PASS
+      Mean kinetic temperature  4.500000 to 5.500000 °C  allowed 2 to 8 °C  PASS
+      Too warm                  0 to 0 s                 allowed 0 s        PASS
+      Too cold                  0 to 0 s                 allowed 0 s        PASS
+      Missing                   0 s, longest gap 0 s     allowed 360 s      PASS
+      Seconds against 2 to 8 °C: 3609 inside, 0 outside, 0 uncertain
+
+    Run: RETEST
+    """
+  with_example(() => {
+    expect trial.run() == CommandResult { exit_code: 3, stdout: "{report}\n" }
+  })
+}
+
+type Minute = Int where 0 <= it < 60
+
+test "a limit on missing time that's left out or null is as if a tenth were given" (
+  minutes: Minute,
+  seconds: Minute,
+) with scenarios {
+  length = 60 * minutes + seconds
+  if length == 0 { return }
+  trial = Trial {
+    logs: [["time,top", "08:00 5", "08:20 5"]],
+    end: "2027-01-04T08:{minutes.zero_pad(2)}:{seconds.zero_pad(2)}Z",
+  }
+
+  with_example(() => {
+    given = Trial { ..trial, max_missing_seconds: "{length / 10}" }.run()
+    expect given.exit_code == if length - 2400 > length / 10 { 3 } else { 0 }
+    expect trial.run() == given
+    expect Trial { ..trial, max_missing_seconds: "null" }.run() == given
+  })
+}
+
+test "a limit on missing time that the plan gives is used, however large" with scenarios {
+  trial = Trial { logs: [["time,top", "08:00 5"]], max_missing_seconds: "400000000000" }
+  with_example(() => {
+    result = trial.run()
+    expect result.exit_code == 0 and result.stdout.contains("  allowed 400000000000 s  PASS\n")
   })
 }

@@ -98,7 +98,7 @@ pub fn Plan.criteria(self) -> Criteria {
     max_warm_seconds: @max_warm_seconds,
     max_cold_seconds: @max_cold_seconds,
     allowance: Allowance {
-      max_seconds: @missing.max_seconds,
+      max_seconds: @missing.max_seconds else (@run_length() / 10),
       max_gap_seconds: @missing.max_gap_seconds,
     },
   }

@@ -124,6 +124,6 @@ fn limits_text(limits: Band) -> Text {
 }
 
 fn allowance_text(allowance: Allowance) -> Text {
-  total = if allowance.max_seconds is some(limit) { "allowed {limit} s" } else { "allowed any" }
+  total = "allowed {allowance.max_seconds} s"
   if allowance.max_gap_seconds is some(limit) { "{total}, gap {limit} s" } else { total }
 }

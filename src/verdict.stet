@@ -15,7 +15,7 @@ pub data Criteria {
   storage: Band,
   max_warm_seconds: Seconds,
   max_cold_seconds: Seconds,
-  allowance: Allowance = Allowance {},
+  allowance: Allowance,
 }
 
 // Whether a cabinet would pass, if its history were known exactly.
@@ -184,7 +184,7 @@ pub proof fn assessments_judge_gaps(found: Assessment, evidence: Evidence, crite
   claim found.gaps_verdict(criteria) != :failed
   claim if found.verdict(criteria) == :passed {
     missing_seconds(evidence) < evidence.run_length
-      and (if allowance.max_seconds is some(limit) { missing_seconds(evidence) <= limit })
+      and missing_seconds(evidence) <= allowance.max_seconds
       and (if allowance.max_gap_seconds is some(limit) { not has_gap(evidence, limit + 1) })
       and (missing_seconds(evidence) == 0 or not leaves_missing_limits(evidence))
       and not has_gaps_out_of_reach(evidence)

@@ -3,12 +3,15 @@ import ./probe { Probe }
 import ./temperature { Stated }
 import ./timeline { Elapsed, Reading }
 
+const any_missing = Allowance { max_seconds: timeline.max_seconds }
+
 const criteria = Criteria {
   constant: 10_000,
   mkt: Band { low: 3, high: 7 },
   storage: Band { low: 2, high: 8 },
   max_warm_seconds: 10,
   max_cold_seconds: 0,
+  allowance: any_missing,
 }
 
 // Each reading stands for 10 seconds, give or take half a degree.
@@ -91,7 +94,7 @@ test "a sure failure outranks a doubt" {
 }
 
 // Whatever the gaps hide, these criteria accept it, so only a doubt can hold back a pass.
-fn doubts_about(readings: [Stated?], allowance: Allowance = Allowance {}) -> List<gaps.Doubt> {
+fn doubts_about(readings: [Stated?], allowance: Allowance = any_missing) -> List<gaps.Doubt> {
   anything = Band { low: -200, high: 1000 }
   lenient = Criteria { ..criteria, mkt: anything, storage: anything, allowance }
   found = assess(evidence_of(readings), lenient)
@@ -107,7 +110,7 @@ test "missing time is limited in all, and in one stretch" {
   expect doubts_about(readings) == []
   expect doubts_about(readings, Allowance { max_seconds: 40, max_gap_seconds: 20 }) == []
   expect doubts_about(readings, Allowance { max_seconds: 39 }) == [:too_much_missing]
-  expect doubts_about(readings, Allowance { max_gap_seconds: 19 }) == [:gap_too_long]
+  expect doubts_about(readings, Allowance { ..any_missing, max_gap_seconds: 19 }) == [:gap_too_long]
 }
 
 test "limits for missing readings aren't trusted once the cabinet has left them" {

@@ -30,7 +30,7 @@ plan = {
     "storage_celsius": {"low": 2, "high": 8},
     "max_warm_seconds": 30_000,
     "max_cold_seconds": 0,
-    "missing": {"celsius": {"low": 2, "high": 15}},
+    "missing": {"celsius": {"low": 2, "high": 15}, "max_seconds": 30_000},
     "probes": [
         {"name": name, **probe, **({"correction_celsius": correction} if correction else {})}
         for name, correction in zip(NAMES, CORRECTIONS, strict=True)

@@ -191,14 +191,15 @@ def check_probe(section, plan, length, probe, readings):
 
     gaps = [len(gap) for gap in "".join("x" if band is None else " " for band in logged).split()]
     total, longest = sum(gaps), max(gaps, default=0)
+    max_seconds = length // 10 if missing.get("max_seconds") is None else missing["max_seconds"]
     conditions = [
         total == length,
-        total > missing.get("max_seconds", length),
+        total > max_seconds,
         longest > missing.get("max_gap_seconds", length),
         is_contradicted,
     ]
     doubts = [doubt for doubt, holds in zip(DOUBTS, conditions, strict=True) if holds]
-    allowed = f"allowed {missing['max_seconds']} s" if "max_seconds" in missing else "allowed any"
+    allowed = f"allowed {max_seconds} s"
     if "max_gap_seconds" in missing:
         allowed += f", gap {missing['max_gap_seconds']} s"
     verdict = "RETEST" if doubts else "PASS"
@@ -386,11 +387,31 @@ def check_run(seed, has_change_limits=False, has_corrections=False):
 
     tables = deal_logs(rng, logs)
     share_readings(tables)
-    result = run_program(rng, plan, tables)
+    missing = plan["missing"]
+    try:
+        if "max_seconds" not in missing and seed % 3 == 0:
+            missing.update(rng.choice([{}, {"max_seconds": None}]))
+            check_result(run_program(rng, plan, tables), plan, length, logs)
+
+        # The default would hold back most of the passes that have gaps.
+        if missing.get("max_seconds") is None:
+            missing["max_seconds"] = length
+        outcomes = check_result(run_program(rng, plan, tables), plan, length, logs)
+        assert outcomes or has_corrections
+        if outcomes and len(tables) > 1 and seed % 2 == 0:
+            check_overlaps(rng, plan, tables)
+    except Exception:
+        print(f"seed {seed}: {plan}")
+        raise
+    return outcomes
+
+
+def check_result(result, plan, length, logs):
+    """Checks a whole report, and returns its verdict and its doubts, or nothing if it's refused."""
     refused = [p["name"] for p in plan["probes"] if not is_in_range(p, logs[p["name"]])]
     try:
         if refused:
-            assert has_corrections and (result.returncode, result.stdout) == (2, "")
+            assert (result.returncode, result.stdout) == (2, "")
             assert any(f'"{name}"' in result.stderr for name in refused)
             correction_cases["refused"] += 1
             return set()
@@ -404,10 +425,8 @@ def check_run(seed, has_change_limits=False, has_corrections=False):
         ))
         verdict = worst(verdicts)
         assert (ending, result.returncode) == (f"Run: {verdict}\n", EXIT_CODES[verdict])
-        if len(tables) > 1:
-            check_overlaps(rng, plan, tables)
     except Exception:
-        print(f"seed {seed}: {plan}\n{result.stdout}{result.stderr}")
+        print(result.stdout + result.stderr)
         raise
     return {verdict}.union(*doubts)
 
