@@ -1094,3 +1094,18 @@ test "a limit on missing time that the plan gives is used, however large" with s
     expect result.exit_code == 0 and result.stdout.contains("  allowed 400000000000 s  PASS\n")
   })
 }
+
+const interval_refusal = `plan: "probes[0].interval_seconds": must be 1 to 7200`
+
+test "an interval in milliseconds doesn't pass a run that has no readings" with scenarios {
+  with_example(() => {
+    write_file("plan", example_plan.replace(": 600", ": 1200000"))
+    write_file("log", "time,top,door\n2026-12-28T08:00:00Z,5,5\n")
+    expect run_command("plan log") == refusal(interval_refusal)
+  })
+}
+
+test "an interval of just over two hours gets no verdict" with scenarios {
+  hour = Hour { rows: ["08:00 5", "08:20 5", "08:40 5"], interval: 7201 }
+  with_example(() => { expect hour.run() == refusal(interval_refusal) })
+}
