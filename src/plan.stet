@@ -176,3 +176,16 @@ pub proof fn no_probe_passes_on_too_little(
 
   assessments_judge_gaps(found, evidence, plan.criteria())
 }
+
+// Whatever the plan says, a second is missing unless there's a reading in the two hours up to it.
+pub proof fn no_stale_reading_stands(
+  plan: Plan,
+  planned: PlannedProbe,
+  evidence: Evidence,
+  second: Int,
+) {
+  require plan.is_setup_of(planned, evidence)
+
+  claim evidence.is_missing(second)
+    or any reading in evidence.readings { second - 2 * 60 * 60 < reading.at <= second }
+}
