@@ -60,7 +60,7 @@ That prints:
 | `probes[].accuracy_celsius` | How far the probe may be from the truth, either way, up to 25. |
 | `probes[].resolution_celsius` | The step that readings are rounded to, up to 25. |
 | `probes[].rounding` | `nearest`, `down`, `up` or `toward_zero`. |
-| `probes[].interval_seconds` | A reading stands until the next one, or for this long at most. All other time is missing. |
+| `probes[].interval_seconds` | From 1 to 7200. A reading stands until the next one, or for this long at most. All other time is missing. |
 | `probes[].max_celsius_per_minute` | Optional. How fast the probe can warm and cool. See [Limits on change](#limits-on-change). |
 | `probes[].correction_celsius` | Optional. What to add to each of the probe's readings. See [Corrections](#corrections). |
 
@@ -224,6 +224,7 @@ says.
   pass.
 - A probe never passes with more missing time than `missing.max_seconds`, or than a tenth of its run
   if the plan gives no number.
+- A second counts as missing unless the probe has a reading in the two hours up to it.
 - A probe never passes with a gap next to one of its own readings that's surely outside
   `missing.celsius`.
 - A probe whose readings contradict `missing.celsius`, or cover none of the run, fails only if it

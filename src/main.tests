@@ -126,14 +126,14 @@ test "the largest numbers that a plan and a log may have get a verdict" with sce
           "max_warm_seconds": 400000000000, "max_cold_seconds": 400000000000,
           "missing": \{ "celsius": {widest} },
           "probes": [\{ "name": "top", "accuracy_celsius": 25, "resolution_celsius": 25,
-            "rounding": "toward_zero", "interval_seconds": 400000000000 }]
+            "rounding": "toward_zero", "interval_seconds": 7200 }]
         }
         """,
     )
     write_file("log", "time,top\n0000-01-01T00:00:01Z,1000\n9999-12-31T23:59:58Z,-200\n")
     result = run_command("plan log")
     expect result.exit_code == 3 and result.stderr == ""
-    expect result.stdout.contains(": 1 inside, 0 outside, 315569519998 uncertain\n")
+    expect result.stdout.contains(": 315569512798 inside, 0 outside, 7201 uncertain\n")
   })
 }
 
@@ -1095,7 +1095,8 @@ test "a limit on missing time that the plan gives is used, however large" with s
   })
 }
 
-const interval_refusal = `plan: "probes[0].interval_seconds": must be 1 to 7200`
+const interval_refusal = `plan: "probes[0].interval_seconds": must be 1 to 7200, `
+  + "in whole seconds with no point or exponent"
 
 test "an interval in milliseconds doesn't pass a run that has no readings" with scenarios {
   with_example(() => {

@@ -43,12 +43,15 @@ pub data PlannedProbe {
   accuracy_celsius: Tolerance,
   resolution_celsius: Tolerance,
   rounding: Rounding,
-  interval_seconds: Length,
+  interval_seconds: Interval,
   max_celsius_per_minute: ChangeLimit? = none,
   correction_celsius: Correction? = none,
 }
 
 pub fn PlannedProbe.correction(self) -> Correction { @correction_celsius else 0 }
+
+// The limit keeps out an interval in milliseconds, with which an old reading could cover a run.
+pub type Interval = Int where 1 <= it <= 7200
 
 pub type ProbeName = Text
   where not it.is_blank(), "can't be blank",
@@ -70,13 +73,18 @@ fn has_distinct_names(probes: [PlannedProbe]) -> Bool {
 const constant_rule: LogLine =
   "must be 1000 to 50000 (83.144 kJ/mol is 10000), and must have at most 6 digits after the point"
 
+const interval_rule: LogLine = "must be 1 to 7200, in whole seconds with no point or exponent"
+
 // A misspelled name is refused, since skipping it could drop a limit.
 pub fn parse(source: [u8]) -> Plan {
   json.decode_strict<Plan>(source) catch e {
-    if e.path != "mkt_constant_kelvin" or e.cause != :invalid { fail e }
+    if e.cause != :invalid { fail e }
 
-    // A message on the type wouldn't reach 83.14462618, which is refused for its digits first.
-    fail json.Error { ..e, reason: constant_rule }
+    // A message on the type wouldn't reach 83.14462618 or 1.2e6, which are refused for their digits
+    // first.
+    if e.path == "mkt_constant_kelvin" { fail json.Error { ..e, reason: constant_rule } }
+    if e.path.ends_with(".interval_seconds") { fail json.Error { ..e, reason: interval_rule } }
+    fail e
   }
 }
 

@@ -51,7 +51,14 @@ test "a plan that makes no sense is refused, with the reason" {
   expect refusal(`"door"`, `"time"`) == `"probes[1].name": can't be the name of the time column`
   expect refusal(`"down"`, `"even"`)
     == `"probes[1].rounding": must be nearest, down, up or toward_zero`
-  expect refusal(": 600", ": 0") == `"probes[0].interval_seconds": must be 1 to 400000000000`
+}
+
+test "an interval is from 1 to 7200, and a refusal gives that range" {
+  expect refusal(": 600", each(": 1", ": 7200")) == "accepted"
+  interval = each("0", "-1", "7201", "400000000001", "99999999999999999999", "1.2e6", "0.5")
+  expect refusal(": 600", ": {interval}")
+    == `"probes[0].interval_seconds": must be 1 to 7200, `
+      + "in whole seconds with no point or exponent"
 }
 
 test "the constant is from 1000 to 50000, and a refusal says what unit it's in" {
