@@ -669,7 +669,9 @@ data Trial {
   logs: List<List<Text>>,
   probes: List<Text> = [probe_read_every(1200)],
   end: Text = "2027-01-04T09:00:00Z",
+  max_mkt_celsius: Int = 8,
   max_warm_seconds: Int = 0,
+  max_cold_seconds: Int = 0,
   max_missing_seconds: Text? = none,
 }
 
@@ -681,8 +683,9 @@ fn Trial.run(self) -> CommandResult {
     """
       \{
         "start": "2027-01-04T08:00:00Z", "end": "{@end}",
-        "mkt_constant_kelvin": 10000, "mkt_celsius": {limits}, "storage_celsius": {limits},
-        "max_warm_seconds": {@max_warm_seconds}, "max_cold_seconds": 0,
+        "mkt_constant_kelvin": 10000, "mkt_celsius": \{ "low": 2, "high": {@max_mkt_celsius} },
+        "storage_celsius": {limits},
+        "max_warm_seconds": {@max_warm_seconds}, "max_cold_seconds": {@max_cold_seconds},
         "missing": \{ "celsius": {limits}{max_missing} }, "probes": [{@probes.join(", ")}]
       }
       """,
@@ -1109,4 +1112,24 @@ test "an interval in milliseconds doesn't pass a run that has no readings" with 
 test "an interval of just over two hours gets no verdict" with scenarios {
   hour = Hour { rows: ["08:00 5", "08:20 5", "08:40 5"], interval: 7201 }
   with_example(() => { expect hour.run() == refusal(interval_refusal) })
+}
+
+const readable = `, "readable_celsius": { "low": -40, "high": 60 }`
+
+fn unreadable_refusal(shown: Str, time: Str) -> CommandResult {
+  refusal(
+    "the probe \"top\" reads {shown} at 2027-01-04T{time}:00Z, but its readable_celsius is -40 to 60"
+  )
+}
+
+test "a broken probe's error code neither passes a run nor fails it" with scenarios {
+  code = each("-127", "85")
+  trial = Trial {
+    logs: [["time,top", "08:00 7", "08:20 {code}", "08:40 7"]],
+    probes: [probe_read_every(1200, more_fields: readable)],
+    max_mkt_celsius: 6,
+    max_cold_seconds: 1200,
+  }
+
+  with_example(() => { expect trial.run() == unreadable_refusal(code, "08:20") })
 }
