@@ -65,6 +65,17 @@ spec fn do_overlaps_share_readings(run_plan: Plan) -> Bool {
   }
 }
 
+// Whether each reading, as it was logged, is within its own probe's readable range, if it has one.
+spec fn are_readings_readable(run_plan: Plan) -> Bool {
+  every probe in run_plan.probes {
+    every reading: Reading {
+      if is_logged(run_plan, probe.name, reading) and probe.readable_celsius is some(range) {
+        range.low <= reading.shown <= range.high
+      }
+    }
+  }
+}
+
 // Whether each of the plan's probes, in order, has its own settings and just its own readings.
 spec fn is_evidence_for(run_plan: Plan, probes: [Evidence]) -> Bool {
   probes.size == run_plan.probes.size and every index, evidence in probes {
@@ -86,6 +97,7 @@ fn read_evidence(run_plan: Plan, files: [cli.File]) -> List<Evidence> {
 
   claim if succeeds { is_evidence_for(run_plan, result) }
   claim if succeeds { do_overlaps_share_readings(run_plan) }
+  claim if succeeds { are_readings_readable(run_plan) }
 
   var gathered = List<ParsedLog>()
   for file in files {
@@ -130,6 +142,7 @@ fn judge_files(options: Options) -> Verdict {
         is_evidence_for(run_plan, probes)
           and (every file in options.logs { is_read_and_understood(run_plan, file) })
           and do_overlaps_share_readings(run_plan)
+          and are_readings_readable(run_plan)
           and criteria == run_plan.criteria()
           and result == outcome.verdict
           and io.printed() == report.write(run_plan, outcome)

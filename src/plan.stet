@@ -46,6 +46,7 @@ pub data PlannedProbe {
   interval_seconds: Interval,
   max_celsius_per_minute: ChangeLimit? = none,
   correction_celsius: Correction? = none,
+  readable_celsius: Limits? = none,
 }
 
 pub fn PlannedProbe.correction(self) -> Correction { @correction_celsius else 0 }
