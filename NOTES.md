@@ -32,6 +32,7 @@
 14. There's no verdict if two logs overlap for a probe and share none of its readings.
 15. A probe never passes with more than a tenth of its run missing, unless the plan gives a number
     that allows it.
+16. There's no verdict if a reading, as logged, is outside its own probe's `readable_celsius`.
 
 ## Other rules
 

@@ -63,6 +63,7 @@ That prints:
 | `probes[].interval_seconds` | From 1 to 7200. A reading stands until the next one, or for this long at most. All other time is missing. |
 | `probes[].max_celsius_per_minute` | Optional. How fast the probe can warm and cool. See [Limits on change](#limits-on-change). |
 | `probes[].correction_celsius` | Optional. What to add to each of the probe's readings. See [Corrections](#corrections). |
+| `probes[].readable_celsius` | Optional. The range that the probe can read, which keeps out its error codes. |
 
 With `toward_zero`, a logged reading's sign tells which side it was rounded from. One that isn't a
 multiple of the resolution was shifted afterward, so it may be from either side. A shift by whole
@@ -100,6 +101,15 @@ gap in another has to include one of that log's readings too.
 Two different readings of one probe at one time are refused. So is a column that isn't in the plan,
 and a probe that has no column in any log. A log has to end with a line break, though CSV doesn't ask
 for one, since otherwise its last cell may have been cut short.
+
+A broken probe may log an error code, such as -127 or 85, which would count as a temperature. So give
+each probe the range that it can read:
+
+    "readable_celsius": { "low": -40, "high": 60 }
+
+If one of its readings is outside that range as logged, before any correction, there's no verdict,
+even if the reading is outside the run. The message gives the probe, the reading and its time. The
+range changes no bounds and nothing in the report.
 
 Times are whole seconds in RFC 3339, with `Z` or an offset. Temperatures are from -200 to 1000 °C,
 with at most six decimal places. Thirty million readings take about 9 seconds and 1 GB.
@@ -251,6 +261,7 @@ says.
   out. There's no verdict unless every log that's named was read and accepted, and none if a probe
   has two different readings at one time.
 - There's no verdict if two logs overlap for a probe and share none of its readings.
+- There's no verdict if a reading, as logged, is outside its own probe's `readable_celsius`.
 - Each filled cell becomes a reading of its column's probe at its row's time. Each probe is judged
   with its own settings, on all of its own readings and no others.
 - The report has one section for each probe, in the plan's order. It's made from that probe's own
@@ -282,6 +293,7 @@ out of memory, or wait for a pipe.
 - Which reading is named as the first that's too fast.
 - That a probe whose limit on change isn't used gets just the bounds that it would without one.
 - That a probe without a correction gets the section that it got before there were any.
+- That `readable_celsius` changes nothing in the report.
 - That a probe with no column in any log is refused, and that valid files do get a verdict.
 - That a log that's cut short is refused, or gives only readings that the whole log has.
 - The words and numbers that the report prints, including the reasons for a retest, and the
@@ -289,5 +301,5 @@ out of memory, or wait for a pipe.
 
 On 3,000 random runs with mixed and overlapping logs, half of them drawn with limits on change and a
 third with corrections, test/reference.py checks every line of the report and the exit code against a
-50-digit model. The counts match exactly, and the MKT's bounds are within 0.00001 °C. It also drops
-most readings from some of those logs, and checks which are then refused for overlapping.
+50-digit model. The counts match exactly, and the MKT's bounds are within 0.00001 °C. Some of those
+runs are repeated with most readings dropped, or with readable ranges, to check which are refused.

@@ -8,7 +8,7 @@ import ./log_format
 import ./overlaps { Schedule }
 import ./plan { Instant, Invalid, Plan, time_column }
 import ./temperature { Degrees, Stated }
-import ./timeline { Reading }
+import ./timeline { Elapsed, Reading }
 
 // One log's readings, by probe. A probe has an entry if the log has a column for it.
 pub type ParsedLog { file_name: Text, by_probe: Map<Text, List<Reading>> }
@@ -171,11 +171,8 @@ fn ParsedLog.add_row(
 
     if index == time_index or cell.is_blank() { continue }
 
-    shown = parse_celsius(cell.trim()) else fail bad_cell(
-      rows,
-      index,
-      "empty, or a temperature from -200 to 1000 with at most 6 decimal places",
-    )
+    shown =
+      parse_celsius(cell.trim()) else fail bad_temperature(plan, rows, index, plan.elapsed(instant))
     added = Reading { at: plan.elapsed(instant), shown }
     prove log_format.cell_shows(header, row, index, rows.names[index], added)
     @by_probe[rows.names[index]].push(added)
@@ -187,6 +184,18 @@ fn parse_instant(text: Str) -> Instant? {
 }
 
 fn parse_celsius(text: Str) -> Stated? { Stated.of(try Degrees.read(text)) }
+
+fn bad_temperature(plan: Plan, rows: csv.Reader, index: Size, at: Elapsed) -> Invalid {
+  require index < rows.names.size, index < rows.row.size
+
+  // A code such as -999 is refused like any other that's outside its probe's readable range.
+  if Degrees.read(rows.row[index].trim()) is some(shown)
+      and plan.probes.first_where(each => each.name == rows.names[index]) is some(probe) {
+    plan.check_readable(probe, at, shown) catch invalid { return invalid }
+  }
+
+  bad_cell(rows, index, "empty, or a temperature from -200 to 1000 with at most 6 decimal places")
+}
 
 fn bad_cell(rows: csv.Reader, index: Size, expected: Str) -> Invalid {
   require index < rows.names.size, index < rows.row.size

@@ -69,9 +69,7 @@ spec fn do_overlaps_share_readings(run_plan: Plan) -> Bool {
 spec fn are_readings_readable(run_plan: Plan) -> Bool {
   every probe in run_plan.probes {
     every reading: Reading {
-      if is_logged(run_plan, probe.name, reading) and probe.readable_celsius is some(range) {
-        range.low <= reading.shown <= range.high
-      }
+      if is_logged(run_plan, probe.name, reading) { probe.can_read(reading.shown) }
     }
   }
 }

@@ -1133,3 +1133,71 @@ test "a broken probe's error code neither passes a run nor fails it" with scenar
 
   with_example(() => { expect trial.run() == unreadable_refusal(code, "08:20") })
 }
+
+test "a code that's beyond any temperature is refused with its time too" with scenarios {
+  code = each("-999", "9999")
+  trial = Trial {
+    logs: [["time,top", "08:20 {code}"]],
+    probes: [probe_read_every(1200, more_fields: readable)],
+  }
+
+  message = "log0: the probe \"top\" reads {code} at 2027-01-04T08:20:00Z, "
+    + "but its readable_celsius is -40 to 60"
+  with_example(() => { expect trial.run() == refusal(message) })
+}
+
+test "a readable range includes its ends, and holds as logged, even outside the run"
+    with scenarios {
+  time = each("07:00", "08:20", "10:00")
+  (edge, beyond) = each(("-40", "-40.000001"), ("60", "60.000001"))
+  correction = ", \"correction_celsius\": {each(-1, 0, 1)}"
+  plain = Trial {
+    logs: [["time,top", "{time} {edge}"]],
+    probes: [probe_read_every(1200, more_fields: correction)],
+  }
+
+  ranged = Trial { ..plain, probes: [probe_read_every(1200, more_fields: correction + readable)] }
+  with_example(() => {
+    expect ranged.run().exit_code != 2 and ranged.run() == plain.run()
+    expect Trial { ..ranged, logs: [["time,top", "{time} {beyond}"]] }.run()
+      == unreadable_refusal(beyond, time)
+  })
+}
+
+test "a readable range applies to its own probe alone, and changes no bounds" with scenarios {
+  top = """
+    \{ "name": "top", "accuracy_celsius": 0, "resolution_celsius": 1, "rounding": "toward_zero",
+      "interval_seconds": 1200, "correction_celsius": 2,
+      "readable_celsius": \{ "low": -40, "high": 0 } }
+    """
+  no_range = each("", `, "readable_celsius": null`)
+  trial = Trial {
+    logs: [["time,top,door", "08:00 0,5", "08:20 0,", "08:40 0,5"]],
+    probes: [top, probe_read_every(1200, "door", no_range)],
+    max_missing_seconds: "3600",
+  }
+
+  report = """
+    Run from 2027-01-04T08:00:00Z to 2027-01-04T09:00:00Z, 3600 s, MKT constant 10000 K
+
+    Probe top: RETEST
+      Mean kinetic temperature  1.000000 to 3.000000 °C  allowed 2 to 8 °C  RETEST
+      Too warm                  0 to 0 s                 allowed 0 s        PASS
+      Too cold                  0 to 3600 s              allowed 0 s        RETEST
+      Missing                   0 s, longest gap 0 s     allowed 3600 s     PASS
+      Seconds against 2 to 8 °C: 0 inside, 0 outside, 3600 uncertain
+      Readings corrected by +2 °C
+
+    Probe door: PASS
+      Mean kinetic temperature  3.749279 to 6.419644 °C     allowed 2 to 8 °C  PASS
+      Too warm                  0 to 0 s                    allowed 0 s        PASS
+      Too cold                  0 to 0 s                    allowed 0 s        PASS
+      Missing                   1200 s, longest gap 1200 s  allowed 3600 s     PASS
+      Seconds against 2 to 8 °C: 3600 inside, 0 outside, 0 uncertain
+
+    Run: RETEST
+    """
+  with_example(() => {
+    expect trial.run() == CommandResult { exit_code: 3, stdout: "{report}\n" }
+  })
+}

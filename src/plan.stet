@@ -5,7 +5,7 @@ import ./change { ChangeLimit }
 import ./gaps { Allowance, missing_seconds }
 import ./mkt
 import ./probe { Correction, Probe, Rounding, Tolerance }
-import ./temperature { Band, Stated }
+import ./temperature { Band, Degrees, Stated }
 import ./timeline { Elapsed, Evidence, Length, Reading, Seconds }
 import ./verdict { Assessment, Criteria, assessments_judge_gaps }
 
@@ -50,6 +50,10 @@ pub data PlannedProbe {
 }
 
 pub fn PlannedProbe.correction(self) -> Correction { @correction_celsius else 0 }
+
+pub spec fn PlannedProbe.can_read(self, shown: Degrees) -> Bool {
+  if @readable_celsius is some(range) { range.low <= shown <= range.high } else { true }
+}
 
 // The limit keeps out an interval in milliseconds, with which an old reading could cover a run.
 pub type Interval = Int where 1 <= it <= 7200
@@ -130,12 +134,15 @@ spec fn Limits.are(self, band: Band) -> Bool { band.low == @low and band.high ==
 pub fn Plan.evidence(self, planned: PlannedProbe, take readings: List<Reading>) -> Evidence {
   proved require every i in 1..readings.size { readings[i - 1].at < readings[i].at }
   claim succeeds == every reading in readings {
-    -200 <= reading.shown + (planned.correction_celsius else 0) <= 1000
+    planned.can_read(reading.shown)
+      and -200 <= reading.shown + (planned.correction_celsius else 0) <= 1000
   }
 
   claim if succeeds {
     @is_setup_of(planned, result) and result.readings == readings
   }
+
+  for reading in readings { @check_readable(planned, reading.at, reading.shown) }
 
   probe = Probe {
     accuracy: planned.accuracy_celsius,
@@ -160,6 +167,21 @@ pub fn Plan.evidence(self, planned: PlannedProbe, take readings: List<Reading>) 
     missing_limits: @missing.celsius.band(),
     readings,
     change_limit: planned.max_celsius_per_minute,
+  }
+}
+
+// A reading that its probe can't have made is likely an error code.
+pub fn Plan.check_readable(self, planned: PlannedProbe, at: Elapsed, shown: Degrees) fails Invalid {
+  claim succeeds == planned.can_read(shown)
+
+  if planned.readable_celsius is some(range) and not range.band().has(shown) {
+    reading = shown.text().without_trailing_zeros()
+    low = range.low.text().without_trailing_zeros()
+    high = range.high.text().without_trailing_zeros()
+    fail Invalid {
+      message: "the probe {json.quote(planned.name)} reads {reading} at {@time_at(at)}, "
+        + "but its readable_celsius is {low} to {high}",
+    }
   }
 }
 

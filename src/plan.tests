@@ -144,3 +144,16 @@ test "a reading has to be from -200 to 1000 once it's corrected, even outside th
   expect plan.evidence(plan.probes[1], [Reading { at, shown: beyond }]) fails Invalid { .. }
   expect plan.evidence(plan.probes[0], [Reading { at, shown: beyond }]).readings.size == 1
 }
+
+test "a readable range that makes no sense is refused by name" {
+  range = each(
+    `{ "low": 60, "high": -40 }`,
+    `{ "low": -40 }`,
+    `{ "low": -200.000001, "high": 60 }`,
+    `{ "low": -40, "high": 60.0000001 }`,
+    `{ "low": -40, "high": 60, "step": 1 }`,
+    "60",
+  )
+  expect refusal(`"down"`, "\"down\", \"readable_celsius\": {range}")
+    .starts_with(`"probes[1].readable_celsius`)
+}

@@ -34,6 +34,9 @@ limit_cases = Counter()
 # How often a correction has been refused, or has moved a reading that was rounded toward zero.
 correction_cases = Counter()
 
+# How often a probe's readings have all been in its readable range, and how often not.
+readable_cases = Counter()
+
 # How often logs that overlap have been refused.
 overlap_cases = Counter()
 
@@ -370,6 +373,41 @@ def is_in_range(probe, readings):
     return all(-200 <= celsius <= 1000 for celsius in [*readings.values(), *corrected])
 
 
+def add_readable_range(rng, probe, readings):
+    """Gives the probe a range that just holds its readings, or misses one by a millionth."""
+    low, high = min(readings.values()), max(readings.values())
+    if -200 <= low < high <= 1000:
+        below, above = rng.choices([0, Decimal("0.000001")], k=2)
+        probe["readable_celsius"] = {"low": float(low + below), "high": float(high - above)}
+
+
+def is_readable(probe, shown):
+    limits = probe.get("readable_celsius")
+    return not limits or exact(limits["low"]) <= shown <= exact(limits["high"])
+
+
+def check_readable_ranges(rng, plan, tables, logs, result):
+    """Checks that ranges leave the result as it was, unless a reading is outside its own."""
+    probes = [dict(probe) for probe in plan["probes"]]
+    for probe in probes:
+        if logs[probe["name"]] and rng.random() < 0.6:
+            add_readable_range(rng, probe, logs[probe["name"]])
+
+    ranged = run_program(rng, {**plan, "probes": probes}, tables)
+    messages = [
+        f'"{probe["name"]}" reads {shown.normalize() + 0:f} at {timestamp(at)[:19]}Z'
+        for probe in probes
+        for at, shown in logs[probe["name"]].items()
+        if not is_readable(probe, shown)
+    ]
+    if messages:
+        assert (ranged.returncode, ranged.stdout) == (2, "")
+        assert any(message in ranged.stderr for message in messages), ranged.stderr
+    else:
+        assert (ranged.returncode, ranged.stdout) == (result.returncode, result.stdout)
+    readable_cases["refused" if messages else "accepted"] += 1
+
+
 def check_run(seed, has_change_limits=False, has_corrections=False):
     rng = random.Random(seed)
     length, center = rng.randint(1, 120), rng.choice([5, 5, 0, -20, -80])
@@ -396,10 +434,13 @@ def check_run(seed, has_change_limits=False, has_corrections=False):
         # The default would hold back most of the passes that have gaps.
         if missing.get("max_seconds") is None:
             missing["max_seconds"] = length
-        outcomes = check_result(run_program(rng, plan, tables), plan, length, logs)
+        result = run_program(rng, plan, tables)
+        outcomes = check_result(result, plan, length, logs)
         assert outcomes or has_corrections
         if outcomes and len(tables) > 1 and seed % 2 == 0:
             check_overlaps(rng, plan, tables)
+        if outcomes and seed % 10 == 1:
+            check_readable_ranges(rng, plan, tables, logs, result)
     except Exception:
         print(f"seed {seed}: {plan}")
         raise
@@ -450,4 +491,5 @@ assert len(correction_cases) == 3 and min(correction_cases.values()) >= 20, corr
 print(seen, correction_cases)
 
 assert len(overlap_cases) == 2 and min(overlap_cases.values()) >= 200, overlap_cases
-print(overlap_cases)
+assert len(readable_cases) == 2 and min(readable_cases.values()) >= 50, readable_cases
+print(overlap_cases, readable_cases)
