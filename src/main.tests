@@ -1201,3 +1201,11 @@ test "a readable range applies to its own probe alone, and changes no bounds" wi
     expect trial.run() == CommandResult { exit_code: 3, stdout: "{report}\n" }
   })
 }
+
+const spaced_name_refusal = `plan: "probes[0].name": can't begin or end with white space, `
+  + "since a log's heading would lose it"
+
+test "a name that begins with a space is the plan's fault, and not the log's" with scenarios {
+  hour = Hour { rows: ["08:00 5", "08:20 5", "08:40 5"], probes: [" top"] }
+  with_example(() => { expect hour.run() == refusal(spaced_name_refusal) })
+}
