@@ -70,6 +70,21 @@ test "columns must match the plan" {
     == "a row has a different number of cells than the header, on line 2"
 }
 
+// What may begin or end a name: the white space that a heading loses, some that it keeps, and
+// others.
+const edges: [Char] = [' ', '\t', '\n', '\r', '\u{c}', '\u{b}', '\u{a0}', '\u{feff}', '"', 'x']
+
+test "a plan accepts just the names that a log's heading can have" (middle: Text) {
+  name = "{each(edges)}a{middle}z{each(edges)}"
+  parsed = plan.parse(example_plan.replace(`"top"`, json.quote(name))) catch e {
+    expect e.path == "probes[0].name" and name != name.trim()
+    return
+  }
+
+  heading = name.replace(`"`, `""`)
+  expect parse(parsed, "log", "time,\"{heading}\"\n").by_probe.keys() == [name]
+}
+
 test "a cell that isn't a temperature is refused" {
   cell = each("ERR", "NaN", "-999", "1000.000001", "4.1234567", "4 C")
   expect refusal(["time,top\n\n2027-01-04T08:00:00Z,{cell}\n"])
