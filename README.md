@@ -56,7 +56,7 @@ That prints:
 | `missing.celsius` | The range that the cabinet is assumed to stay in while readings are missing. |
 | `missing.max_seconds` | Optional. More missing time than this, in all, rules out a pass. Left out or `null`, it's a tenth of the run's length, rounded down. |
 | `missing.max_gap_seconds` | Optional. A gap that's longer than this rules out a pass. |
-| `probes[].name` | The probe's column in the logs. |
+| `probes[].name` | The probe's column in the logs. It can't begin or end with a space, tab, line break or form feed, since a log's heading loses those. |
 | `probes[].accuracy_celsius` | How far the probe may be from the truth, either way, up to 25. |
 | `probes[].resolution_celsius` | The step that readings are rounded to, up to 25. |
 | `probes[].rounding` | `nearest`, `down`, `up` or `toward_zero`. |

@@ -60,6 +60,7 @@ pub type Interval = Int where 1 <= it <= 7200
 
 pub type ProbeName = Text
   where not it.is_blank(), "can't be blank",
+    it == it.trim(), "can't begin or end with white space, since a log's heading would lose it",
     it != time_column, "can't be the name of the time column"
 
 pub type Probes = List<PlannedProbe>
