@@ -2,10 +2,7 @@
 
 ## Open questions
 
-- With `toward_zero` and a `correction_celsius`, which reading tells the side that was rounded from?
-  Here it's the one that was logged, since the logger rounded before the correction was added. So the
-  bounds can differ from those of a log that's corrected in a spreadsheet. Going by the corrected
-  reading would break rule 1 where its sign changes, and rule 7 where it falls between steps.
+None.
 
 ## Rules that must always hold
 
@@ -43,6 +40,8 @@
 - A reading needn't be a multiple of its probe's resolution, since calibration may have shifted it.
 - Logs are checked in full, so a bad cell, a conflict or a reading that's corrected to outside -200
   to 1000 °C is refused even if it's outside the run.
+- An `interval_seconds` has to be written with no point or exponent.
+- A probe's name may begin or end with white space that a heading keeps, such as a no-break space.
 - A message about a reading quotes it as it was logged.
 - A leap second is read as the second after it, so it isn't counted in the run's length.
 - A sure failure outranks a retest, for a probe and for the run.

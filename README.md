@@ -114,6 +114,18 @@ range changes no bounds and nothing in the report.
 Times are whole seconds in RFC 3339, with `Z` or an offset. Temperatures are from -200 to 1000 °C,
 with at most six decimal places. Thirty million readings take about 9 seconds and 1 GB.
 
+## What can't be seen
+
+These look like good input, and can make a wrong pass:
+
+- **A log with the wrong offset.** Its readings count at the wrong times, where they can fill a gap.
+- **Another cabinet's log that doesn't overlap** yours, or that happens to share a reading with it.
+  If its column has your probe's name, its readings count as that probe's.
+- **A log that was rounded more coarsely than the plan says,** as a spreadsheet may do. Its readings
+  are taken to be closer to the truth than they are.
+- **An error code where no readable range rules it out.** If it's from -200 to 1000, and the probe has
+  no `readable_celsius` or one that includes it, it counts as a temperature.
+
 ## Corrections
 
 If a probe's calibration certificate gives a correction, put it in the plan, and leave the log as the

@@ -1,5 +1,8 @@
 # Reviews
 
+The owner has decided the cases below. 1, 3, 10 and 12 led to new rules, which README.md gives. The
+others stand as built.
+
 ## 2027-01-07, at 6b9d181
 
 **No bug found.**
