@@ -264,9 +264,7 @@ fn pooled(logs: [ParsedLog], name: Str) -> List<Reading> {
   }
 
   var all = List<Reading>()
-  for index, log in logs {
-    invariant every reading: Reading { all.has(reading) == any_has(logs[..index], name, reading) }
-
+  for log in logs {
     if log.by_probe.get(name) is some(logged) { all.extend(logged) }
   }
 

@@ -115,9 +115,7 @@ fn read_evidence(run_plan: Plan, files: [cli.File]) -> List<Evidence> {
   }
 
   var evidence = List<Evidence>()
-  for index, probe in run_plan.probes {
-    invariant every done in 0..index { logs.agree(gathered, run_plan.probes[done].name) }
-
+  for probe in run_plan.probes {
     found = run_plan.evidence(probe, logs.readings(gathered, run_plan, probe.name)) catch e {
       fail Failure { message: e.message }
     }

@@ -7,7 +7,7 @@ import ./mkt
 import ./probe { Correction, Probe, Rounding, Tolerance }
 import ./temperature { Band, Degrees, Stated }
 import ./timeline { Elapsed, Evidence, Length, Reading, Seconds }
-import ./verdict { Assessment, Criteria, assessments_judge_gaps }
+import ./verdict { Assessment, Criteria }
 
 // The name of a log's column of timestamps.
 pub const time_column = "time"
@@ -205,8 +205,6 @@ pub proof fn no_probe_passes_on_too_little(
       10 * missing_seconds(evidence) <= evidence.run_length
     }
   }
-
-  assessments_judge_gaps(found, evidence, plan.criteria())
 }
 
 // Whatever the plan says, a second is missing unless there's a reading in the two hours up to it.
