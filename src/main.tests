@@ -2,13 +2,13 @@
 import server/scenarios { CommandResult, run_command, start_command, write_file }
 import ./temperature { Degrees }
 
-const example_plan: [u8] = embed "../examples/plan.json"
+pub const example_plan: [u8] = embed "../examples/plan.json"
 const example_log: [u8] = embed "../examples/log.csv"
-const example_report: [u8] = embed "../examples/report.txt"
+pub const example_report: [u8] = embed "../examples/report.txt"
 const limited_plan: [u8] = embed "../examples/limited_plan.json"
 const limited_report: [u8] = embed "../examples/limited_report.txt"
 
-fn with_example(scene: fn()) {
+pub fn with_example(scene: fn()) {
   scenarios.run(main, autostart: false, () => {
     write_file("plan", example_plan)
     write_file("log", example_log)
@@ -16,7 +16,18 @@ fn with_example(scene: fn()) {
   })
 }
 
-fn refusal(message: Str) -> CommandResult {
+// Runs main on a machine that has just these files. Their names are its arguments, in order.
+pub fn run_on_files(files: [(Text, Text)]) -> CommandResult {
+  var result: CommandResult? = none
+  scenarios.run(main, autostart: false, () => {
+    for (name, contents) in files { write_file(name, contents) }
+    result = run_command(files.map(((name, _)) => name).join(" "))
+  })
+
+  result else panic("the scene has run")
+}
+
+pub fn refusal(message: Str) -> CommandResult {
   CommandResult { exit_code: 2, stderr: "fridge-bounds: {message}\n" }
 }
 
@@ -611,51 +622,6 @@ test "a limit on change of zero gets no verdict" with scenarios {
   with_example(() => { expect hour.run() == refusal(message) })
 }
 
-// Runs the example with a correction for its probe "door".
-fn run_with_correction(correction: Str) -> CommandResult {
-  write_file(
-    "plan",
-    example_plan.replace(`"down"`, "\"down\", \"correction_celsius\": {correction}"),
-  )
-  run_command("plan log")
-}
-
-test "a correction is shown with its sign and no trailing zeros" with scenarios {
-  (correction, shown) =
-    each(("-0.40", "-0.4"), ("10", "+10"), ("-20.0", "-20"), ("1e-6", "+0.000001"))
-  with_example(() => {
-    sections = run_with_correction(correction).stdout.split_text("\n\n").list()
-    expect sections[1] == example_report.utf8_lossy().split_text("\n\n").list()[1]
-    expect sections[2].lines()[6] == "  Readings corrected by {shown} °C"
-  })
-}
-
-test "a correction of null or 0 leaves the report as it was" with scenarios {
-  correction = each("null", "0", "-0", "0.000")
-  with_example(() => {
-    expect run_with_correction(correction)
-      == CommandResult { exit_code: 3, stdout: example_report.utf8_lossy() }
-  })
-}
-
-test "a correction doesn't bring a logged reading into range" with scenarios {
-  with_example(() => {
-    write_file("log", "time,top,door\n2027-01-04T07:00:00Z,5,1000.1\n")
-    expect run_with_correction("-0.4") == refusal(
-      `log: line 2, column "door": "1000.1" must be empty, or a temperature from -200 to 1000`
-        + " with at most 6 decimal places"
-    )
-  })
-}
-
-// A probe's settings, apart from its name, interval and correction.
-const tenths = `"accuracy_celsius": 0.3, "resolution_celsius": 0.1, "rounding": "nearest"`
-
-fn corrected_probe(name: Str, correction: Str?, settings: Str = tenths) -> Text {
-  field = correction.map(celsius => ", \"correction_celsius\": {celsius}") else ""
-  "\{ \"name\": \"{name}\", {settings}, \"interval_seconds\": 600{field} }"
-}
-
 fn probe_read_every(interval: Int, name: Str = "top", more_fields: Str = "") -> Text {
   """
     \{ "name": "{name}", "accuracy_celsius": 0.25, "resolution_celsius": 0.5,
@@ -703,223 +669,6 @@ fn Trial.run(self) -> CommandResult {
 fn row_line(row: Str) -> Text {
   seconds = if row.count(":") == 1 { ":00" } else { "" }
   "2027-01-04T{row.replace(" ", "{seconds}Z,")}\n"
-}
-
-fn run_half_hour(
-  probes: [Text],
-  logs: [List<Text>],
-  max_missing_seconds: Str? = none,
-) -> CommandResult {
-  Trial { logs, probes, end: "2027-01-04T08:30:00Z", max_missing_seconds }.run()
-}
-
-test "a correction applies to its own probe alone" with scenarios {
-  probes: List<Text> = [corrected_probe("top", "-0.4"), corrected_probe("door", none)]
-  logs: List<List<Text>> = [["time,top,door", "08:00 7.8,7.8", "08:10 7.8,7.8", "08:20 7.8,7.8"]]
-  report = """
-    Run from 2027-01-04T08:00:00Z to 2027-01-04T08:30:00Z, 1800 s, MKT constant 10000 K
-
-    Probe top: PASS
-      Mean kinetic temperature  7.050000 to 7.750000 °C  allowed 2 to 8 °C  PASS
-      Too warm                  0 to 0 s                 allowed 0 s        PASS
-      Too cold                  0 to 0 s                 allowed 0 s        PASS
-      Missing                   0 s, longest gap 0 s     allowed 180 s      PASS
-      Seconds against 2 to 8 °C: 1800 inside, 0 outside, 0 uncertain
-      Readings corrected by -0.4 °C
-
-    Probe door: RETEST
-      Mean kinetic temperature  7.450000 to 8.150000 °C  allowed 2 to 8 °C  RETEST
-      Too warm                  0 to 1800 s              allowed 0 s        RETEST
-      Too cold                  0 to 0 s                 allowed 0 s        PASS
-      Missing                   0 s, longest gap 0 s     allowed 180 s      PASS
-      Seconds against 2 to 8 °C: 0 inside, 0 outside, 1800 uncertain
-
-    Run: RETEST
-    """
-  with_example(() => {
-    expect run_half_hour(probes, logs) == CommandResult { exit_code: 3, stdout: "{report}\n" }
-  })
-}
-
-test "a correction can make a probe fail" with scenarios {
-  settings = `"accuracy_celsius": 0.1, "resolution_celsius": 0.5, "rounding": "down"`
-  probes: List<Text> = [corrected_probe("top", "1.250", settings)]
-  logs: List<List<Text>> = [["time,top", "08:00 5.0", "08:10 7.0", "08:20 6.0"]]
-  report = """
-    Run from 2027-01-04T08:00:00Z to 2027-01-04T08:30:00Z, 1800 s, MKT constant 10000 K
-
-    Probe top: FAIL
-      Mean kinetic temperature  7.189991 to 7.889787 °C  allowed 2 to 8 °C  PASS
-      Too warm                  600 to 600 s             allowed 0 s        FAIL
-      Too cold                  0 to 0 s                 allowed 0 s        PASS
-      Missing                   0 s, longest gap 0 s     allowed 180 s      PASS
-      Seconds against 2 to 8 °C: 1200 inside, 600 outside, 0 uncertain
-      Readings corrected by +1.25 °C
-
-    Run: FAIL
-    """
-  with_example(() => {
-    expect run_half_hour(probes, logs) == CommandResult { exit_code: 1, stdout: "{report}\n" }
-  })
-}
-
-test "the corrected readings decide whether the limits for missing ones are contradicted"
-    with scenarios {
-  probes: List<Text> = [corrected_probe("top", "-1"), corrected_probe("door", "1")]
-  logs: List<List<Text>> = [["time,top,door", "08:00 8.5,7.5", "08:10 ,", "08:20 8.5,5.0"]]
-  report = """
-    Run from 2027-01-04T08:00:00Z to 2027-01-04T08:30:00Z, 1800 s, MKT constant 10000 K
-
-    Probe top: PASS
-      Mean kinetic temperature  5.764728 to 7.900300 °C   allowed 2 to 8 °C  PASS
-      Too warm                  0 to 0 s                  allowed 0 s        PASS
-      Too cold                  0 to 0 s                  allowed 0 s        PASS
-      Missing                   600 s, longest gap 600 s  allowed 600 s      PASS
-      Seconds against 2 to 8 °C: 1800 inside, 0 outside, 0 uncertain
-      Readings corrected by -1 °C
-
-    Probe door: FAIL
-      Mean kinetic temperature  3.847280 to 843.775788 °C  allowed 2 to 8 °C  RETEST
-      Too warm                  600 to 1200 s              allowed 0 s        FAIL
-      Too cold                  0 to 600 s                 allowed 0 s        RETEST
-      Missing                   600 s, longest gap 600 s   allowed 600 s      RETEST
-      Seconds against 2 to 8 °C: 600 inside, 600 outside, 600 uncertain
-      Readings corrected by +1 °C
-      A reading is outside the limits for missing readings, so a gap may be too.
-
-    Run: FAIL
-    """
-  with_example(() => {
-    expect run_half_hour(probes, logs, max_missing_seconds: "600")
-      == CommandResult { exit_code: 1, stdout: "{report}\n" }
-  })
-}
-
-test "a reading that's in two logs is corrected once, and its limit on change goes by that"
-    with scenarios {
-  settings = tenths + `, "max_celsius_per_minute": { "rise": 0.3, "fall": 0.15 }`
-  probes: List<Text> = [corrected_probe("top", "0.13", settings)]
-  logs: List<List<Text>> = [
-    ["time,top", "07:55 4.6", "08:05 4.9", "08:15 5.3"],
-    ["time,top", "08:15 5.3", "08:25 5.1", "08:35 4.7"],
-  ]
-  report = """
-    Run from 2027-01-04T08:00:00Z to 2027-01-04T08:30:00Z, 1800 s, MKT constant 10000 K
-
-    Probe top: PASS
-      Mean kinetic temperature  4.370849 to 6.061450 °C  allowed 2 to 8 °C               PASS
-      Too warm                  0 to 0 s                 allowed 0 s                     PASS
-      Too cold                  0 to 0 s                 allowed 0 s                     PASS
-      Missing                   0 s, longest gap 0 s     allowed 180 s                   PASS
-      Change per minute         none too fast            allowed rise 0.3, fall 0.15 °C  PASS
-      Seconds against 2 to 8 °C: 1800 inside, 0 outside, 0 uncertain
-      Readings corrected by +0.13 °C
-
-    Run: PASS
-    """
-  with_example(() => {
-    expect run_half_hour(probes, logs) == CommandResult { exit_code: 0, stdout: "{report}\n" }
-  })
-}
-
-test "0 and null both mean no correction" with scenarios {
-  probes: List<Text> = [corrected_probe("top", "0"), corrected_probe("door", "null")]
-  logs: List<List<Text>> = [["time,top,door", "08:00 5,4", "08:10 5,4", "08:20 5,4"]]
-  report = """
-    Run from 2027-01-04T08:00:00Z to 2027-01-04T08:30:00Z, 1800 s, MKT constant 10000 K
-
-    Probe top: PASS
-      Mean kinetic temperature  4.650000 to 5.350000 °C  allowed 2 to 8 °C  PASS
-      Too warm                  0 to 0 s                 allowed 0 s        PASS
-      Too cold                  0 to 0 s                 allowed 0 s        PASS
-      Missing                   0 s, longest gap 0 s     allowed 180 s      PASS
-      Seconds against 2 to 8 °C: 1800 inside, 0 outside, 0 uncertain
-
-    Probe door: PASS
-      Mean kinetic temperature  3.650000 to 4.350000 °C  allowed 2 to 8 °C  PASS
-      Too warm                  0 to 0 s                 allowed 0 s        PASS
-      Too cold                  0 to 0 s                 allowed 0 s        PASS
-      Missing                   0 s, longest gap 0 s     allowed 180 s      PASS
-      Seconds against 2 to 8 °C: 1800 inside, 0 outside, 0 uncertain
-
-    Run: PASS
-    """
-  with_example(() => {
-    expect run_half_hour(probes, logs) == CommandResult { exit_code: 0, stdout: "{report}\n" }
-  })
-}
-
-test "the largest corrections may take readings to the ends of the scale" with scenarios {
-  probes: List<Text> = [corrected_probe("top", "25"), corrected_probe("door", "-25")]
-  logs: List<List<Text>> = [
-    ["time,top,door", "07:00 975,-175", "08:00 -20,30", "08:10 -20,30", "08:20 -20,30"],
-  ]
-  report = """
-    Run from 2027-01-04T08:00:00Z to 2027-01-04T08:30:00Z, 1800 s, MKT constant 10000 K
-
-    Probe top: PASS
-      Mean kinetic temperature  4.650000 to 5.350000 °C  allowed 2 to 8 °C  PASS
-      Too warm                  0 to 0 s                 allowed 0 s        PASS
-      Too cold                  0 to 0 s                 allowed 0 s        PASS
-      Missing                   0 s, longest gap 0 s     allowed 180 s      PASS
-      Seconds against 2 to 8 °C: 1800 inside, 0 outside, 0 uncertain
-      Readings corrected by +25 °C
-
-    Probe door: PASS
-      Mean kinetic temperature  4.650000 to 5.350000 °C  allowed 2 to 8 °C  PASS
-      Too warm                  0 to 0 s                 allowed 0 s        PASS
-      Too cold                  0 to 0 s                 allowed 0 s        PASS
-      Missing                   0 s, longest gap 0 s     allowed 180 s      PASS
-      Seconds against 2 to 8 °C: 1800 inside, 0 outside, 0 uncertain
-      Readings corrected by -25 °C
-
-    Run: PASS
-    """
-  with_example(() => {
-    expect run_half_hour(probes, logs) == CommandResult { exit_code: 0, stdout: "{report}\n" }
-  })
-}
-
-test "a correction above 25 gets no verdict" with scenarios {
-  probes: List<Text> = [corrected_probe("top", "25.000001")]
-  logs: List<List<Text>> = [["time,top", "08:00 5", "08:10 5", "08:20 5"]]
-  message = `plan: "probes[0].correction_celsius": must be -25 to 25`
-  with_example(() => { expect run_half_hour(probes, logs) == refusal(message) })
-}
-
-test "a reading that's corrected to below -200 gets no verdict, even outside the run"
-    with scenarios {
-  probes: List<Text> = [corrected_probe("top", none), corrected_probe("door", "-0.4")]
-  logs: List<List<Text>> = [
-    ["time,top,door", "08:00 5,5", "08:10 5,5", "08:20 5,5", "10:00 5,-199.7"],
-  ]
-  message = `the probe "door" reads -199.7 at 2027-01-04T10:00:00Z, which is corrected to -200.1,`
-    + " but must be from -200 to 1000"
-  with_example(() => { expect run_half_hour(probes, logs) == refusal(message) })
-}
-
-// A logged 0 is anything from -1 to 1. A reading of 2 in the log itself would be 2 to 3, and pass.
-test "a correction doesn't hide the side that a reading was rounded toward zero from"
-    with scenarios {
-  settings = `"accuracy_celsius": 0, "resolution_celsius": 1, "rounding": "toward_zero"`
-  probes: List<Text> = [corrected_probe("top", "2", settings)]
-  logs: List<List<Text>> = [["time,top", "08:00 0", "08:10 0", "08:20 0"]]
-  report = """
-    Run from 2027-01-04T08:00:00Z to 2027-01-04T08:30:00Z, 1800 s, MKT constant 10000 K
-
-    Probe top: RETEST
-      Mean kinetic temperature  1.000000 to 3.000000 °C  allowed 2 to 8 °C  RETEST
-      Too warm                  0 to 0 s                 allowed 0 s        PASS
-      Too cold                  0 to 1800 s              allowed 0 s        RETEST
-      Missing                   0 s, longest gap 0 s     allowed 180 s      PASS
-      Seconds against 2 to 8 °C: 0 inside, 0 outside, 1800 uncertain
-      Readings corrected by +2 °C
-
-    Run: RETEST
-    """
-  with_example(() => {
-    expect run_half_hour(probes, logs) == CommandResult { exit_code: 3, stdout: "{report}\n" }
-  })
 }
 
 fn overlap_refusal(first: Str, second: Str) -> CommandResult {
