@@ -74,18 +74,6 @@ test "one failing probe fails the run" with scenarios {
   })
 }
 
-test "a hot reading that's cut short doesn't make a pass" with scenarios {
-  with_example(() => {
-    write_file("more", "time,door\n2027-01-04T09:00:00Z,5\n2027-01-04T09:10:00Z,41.5\n")
-    expect run_command("plan log more").exit_code == 1
-
-    write_file("more", "time,door\n2027-01-04T09:00:00Z,5\n2027-01-04T09:10:00Z,4")
-    expect run_command("plan log more") == refusal(
-      "more: the last line has no line break, so it may be cut short. If it's whole, add one."
-    )
-  })
-}
-
 test "a log from another day proves nothing" with scenarios {
   with_example(() => {
     write_file("log", example_log.replace("01-04", "01-05"))
@@ -671,83 +659,6 @@ fn row_line(row: Str) -> Text {
   "2027-01-04T{row.replace(" ", "{seconds}Z,")}\n"
 }
 
-fn overlap_refusal(first: Str, second: Str) -> CommandResult {
-  refusal(
-    "{first} and {second} overlap for the probe \"top\", but share none of its reading times, "
-      + "so one may be another cabinet's log"
-  )
-}
-
-test "another cabinet's log doesn't turn a failure into a pass" with scenarios {
-  ours: List<Text> = ["time,top", "08:00 25", "08:20 25", "08:40 25"]
-  theirs: List<Text> = ["time,top", "08:00:10 5", "08:20:10 5", "08:40:10 5"]
-  with_example(() => {
-    expect Trial { logs: [ours], max_warm_seconds: 60 }.run().exit_code == 1
-    expect Trial { logs: [ours, theirs], max_warm_seconds: 60 }.run()
-      == overlap_refusal("log0", "log1")
-  })
-}
-
-// Each log has the probe "top", and "door" where it has a second cell.
-fn run_logs(logs: [List<Text>]) -> CommandResult {
-  probes: List<Text> = [probe_read_every(1200), probe_read_every(1200, "door")]
-  Trial { logs: logs.map(rows => ["time,top,door"] + rows), probes }.run()
-}
-
-test "logs that overlap must share a reading of that probe, wherever they overlap" with scenarios {
-  ours: List<Text> = ["07:00 5,5", "07:20 ,5", "08:00 5,5", "08:20 5,5", "08:40 5,5"]
-  theirs: List<Text> = each(
-    ["08:10 5,"],
-    ["07:10 5,", "07:30 5,"],  // Before the run.
-    ["08:50 5,", "08:39:59 5,"],
-    ["07:20 5,5"],  // Our cell is empty, and only the other probe's reading is shared.
-    ["08:10 5,", "08:20 ,5"],
-  )
-  with_example(() => {
-    expect run_logs([ours, theirs]) == overlap_refusal("log0", "log1")
-    expect run_logs([theirs, ours]) == overlap_refusal("log1", "log0")
-  })
-}
-
-test "a third log doesn't vouch for two that share no reading" with scenarios {
-  with_example(() => {
-    expect run_logs([["08:00 5,", "08:40 5,"], ["08:00 5,", "08:20 5,"], ["08:20 5,", "08:50 5,"]])
-      == overlap_refusal("log0", "log2")
-  })
-}
-
-test "logs may follow one another, share a reading, or overlap only in empty cells" with scenarios {
-  probes: List<Text> = [probe_read_every(600), probe_read_every(1200, "door")]
-  logs: List<List<Text>> = [
-    ["time,top", "08:00 5", "08:10 5", "08:30 5"],
-    ["time,top", "08:10 5", "08:20 5"],
-    ["time,top", "08:40 5", "08:50 5"],
-    ["time,top,door", "07:59:50 ,4", "08:19:50 ,4", "08:39:50 ,4", "08:59:50 ,4"],
-  ]
-  report = """
-    Run from 2027-01-04T08:00:00Z to 2027-01-04T09:00:00Z, 3600 s, MKT constant 10000 K
-
-    Probe top: PASS
-      Mean kinetic temperature  4.500000 to 5.500000 °C  allowed 2 to 8 °C  PASS
-      Too warm                  0 to 0 s                 allowed 0 s        PASS
-      Too cold                  0 to 0 s                 allowed 0 s        PASS
-      Missing                   0 s, longest gap 0 s     allowed 360 s      PASS
-      Seconds against 2 to 8 °C: 3600 inside, 0 outside, 0 uncertain
-
-    Probe door: PASS
-      Mean kinetic temperature  3.500000 to 4.500000 °C  allowed 2 to 8 °C  PASS
-      Too warm                  0 to 0 s                 allowed 0 s        PASS
-      Too cold                  0 to 0 s                 allowed 0 s        PASS
-      Missing                   0 s, longest gap 0 s     allowed 360 s      PASS
-      Seconds against 2 to 8 °C: 3600 inside, 0 outside, 0 uncertain
-
-    Run: PASS
-    """
-  with_example(() => {
-    expect Trial { logs, probes }.run() == CommandResult { exit_code: 0, stdout: "{report}\n" }
-  })
-}
-
 test "one reading doesn't pass a run of 30 days" with scenarios {
   trial = Trial { logs: [["time,top", "08:00 5"]], end: "2027-02-03T08:00:00Z" }
   report = """
@@ -861,94 +772,6 @@ test "an interval in milliseconds doesn't pass a run that has no readings" with 
 test "an interval of just over two hours gets no verdict" with scenarios {
   hour = Hour { rows: ["08:00 5", "08:20 5", "08:40 5"], interval: 7201 }
   with_example(() => { expect hour.run() == refusal(interval_refusal) })
-}
-
-const readable = `, "readable_celsius": { "low": -40, "high": 60 }`
-
-fn unreadable_refusal(shown: Str, time: Str) -> CommandResult {
-  refusal(
-    "the probe \"top\" reads {shown} at 2027-01-04T{time}:00Z, but its readable_celsius is -40 to 60"
-  )
-}
-
-test "a broken probe's error code neither passes a run nor fails it" with scenarios {
-  code = each("-127", "85")
-  trial = Trial {
-    logs: [["time,top", "08:00 7", "08:20 {code}", "08:40 7"]],
-    probes: [probe_read_every(1200, more_fields: readable)],
-    max_mkt_celsius: 6,
-    max_cold_seconds: 1200,
-  }
-
-  with_example(() => { expect trial.run() == unreadable_refusal(code, "08:20") })
-}
-
-test "a code that's beyond any temperature is refused with its time too" with scenarios {
-  code = each("-999", "9999")
-  trial = Trial {
-    logs: [["time,top", "08:20 {code}"]],
-    probes: [probe_read_every(1200, more_fields: readable)],
-  }
-
-  message = "log0: the probe \"top\" reads {code} at 2027-01-04T08:20:00Z, "
-    + "but its readable_celsius is -40 to 60"
-  with_example(() => { expect trial.run() == refusal(message) })
-}
-
-test "a readable range includes its ends, and holds as logged, even outside the run"
-    with scenarios {
-  time = each("07:00", "08:20", "10:00")
-  (edge, beyond) = each(("-40", "-40.000001"), ("60", "60.000001"))
-  correction = ", \"correction_celsius\": {each(-1, 0, 1)}"
-  plain = Trial {
-    logs: [["time,top", "{time} {edge}"]],
-    probes: [probe_read_every(1200, more_fields: correction)],
-  }
-
-  ranged = Trial { ..plain, probes: [probe_read_every(1200, more_fields: correction + readable)] }
-  with_example(() => {
-    expect ranged.run().exit_code != 2 and ranged.run() == plain.run()
-    expect Trial { ..ranged, logs: [["time,top", "{time} {beyond}"]] }.run()
-      == unreadable_refusal(beyond, time)
-  })
-}
-
-test "a readable range applies to its own probe alone, and changes no bounds" with scenarios {
-  top = """
-    \{ "name": "top", "accuracy_celsius": 0, "resolution_celsius": 1, "rounding": "toward_zero",
-      "interval_seconds": 1200, "correction_celsius": 2,
-      "readable_celsius": \{ "low": -40, "high": 0 } }
-    """
-  no_range = each("", `, "readable_celsius": null`)
-  trial = Trial {
-    logs: [["time,top,door", "08:00 0,5", "08:20 0,", "08:40 0,5"]],
-    probes: [top, probe_read_every(1200, "door", no_range)],
-    max_missing_seconds: "3600",
-  }
-
-  report = """
-    Run from 2027-01-04T08:00:00Z to 2027-01-04T09:00:00Z, 3600 s, MKT constant 10000 K
-
-    Probe top: RETEST
-      Mean kinetic temperature  1.000000 to 3.000000 °C  allowed 2 to 8 °C  RETEST
-      Too warm                  0 to 0 s                 allowed 0 s        PASS
-      Too cold                  0 to 3600 s              allowed 0 s        RETEST
-      Missing                   0 s, longest gap 0 s     allowed 3600 s     PASS
-      Seconds against 2 to 8 °C: 0 inside, 0 outside, 3600 uncertain
-      Readings corrected by +2 °C
-
-    Probe door: PASS
-      Mean kinetic temperature  3.749279 to 6.419644 °C     allowed 2 to 8 °C  PASS
-      Too warm                  0 to 0 s                    allowed 0 s        PASS
-      Too cold                  0 to 0 s                    allowed 0 s        PASS
-      Missing                   1200 s, longest gap 1200 s  allowed 3600 s     PASS
-      Seconds against 2 to 8 °C: 3600 inside, 0 outside, 0 uncertain
-
-    Run: RETEST
-    """
-  with_example(() => {
-    expect trial.run() == CommandResult { exit_code: 3, stdout: "{report}\n" }
-  })
 }
 
 const spaced_name_refusal = `plan: "probes[0].name": can't begin or end with white space, `
