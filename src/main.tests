@@ -3,7 +3,7 @@ import server/scenarios { CommandResult, run_command, start_command, write_file 
 import ./temperature { Degrees }
 
 pub const example_plan: [u8] = embed "../examples/plan.json"
-const example_log: [u8] = embed "../examples/log.csv"
+pub const example_log: [u8] = embed "../examples/log.csv"
 pub const example_report: [u8] = embed "../examples/report.txt"
 const limited_plan: [u8] = embed "../examples/limited_plan.json"
 const limited_report: [u8] = embed "../examples/limited_report.txt"
@@ -71,44 +71,6 @@ test "one failing probe fails the run" with scenarios {
     expect result.stdout.contains("Probe top: FAIL\n")
     expect result.stdout.contains("Probe door: RETEST\n")
     expect result.stdout.contains("  A reading is outside the limits for missing readings")
-  })
-}
-
-test "a log from another day proves nothing" with scenarios {
-  with_example(() => {
-    write_file("log", example_log.replace("01-04", "01-05"))
-    result = run_command("plan log")
-    expect result.exit_code == 3
-    expect result.stdout.count("  No reading covers any of the run.\n") == 2
-    expect result.stdout.count("0 inside, 0 outside, 7200 uncertain\n") == 2
-  })
-}
-
-// Judges the example's probe "top", whose one gap lasts 600 s, with other limits on what's missing.
-// Returns its heading, its row "Missing" without the padding, and its reasons for a retest.
-fn top_lines(limits: Str) -> List<Text> {
-  stated = ",\n    \"max_seconds\": 1800,\n    \"max_gap_seconds\": 1200"
-  write_file("plan", example_plan.replace(stated, limits))
-  section = run_command("plan log").stdout.split_text("\n\n").list()[1].lines()
-  [section[0], section[4]].map(line => line.words().list().join(" "))
-    + section[6..].map(line => copy line.trim())
-}
-
-test "the report gives the limits on missing time, and each one that's broken" with scenarios {
-  with_example(() => {
-    row = "Missing 600 s, longest gap 600 s allowed"
-    too_much = "More time is missing than the plan allows."
-    too_long = "A gap is longer than the plan allows."
-    expect top_lines("") == ["Probe top: PASS", "{row} 720 s PASS"]
-    expect top_lines(`, "max_seconds": 600`) == ["Probe top: PASS", "{row} 600 s PASS"]
-    expect top_lines(`, "max_gap_seconds": 600`)
-      == ["Probe top: PASS", "{row} 720 s, gap 600 s PASS"]
-    expect top_lines(`, "max_seconds": 599`)
-      == ["Probe top: RETEST", "{row} 599 s RETEST", too_much]
-    expect top_lines(`, "max_gap_seconds": 599`)
-      == ["Probe top: RETEST", "{row} 720 s, gap 599 s RETEST", too_long]
-    expect top_lines(`, "max_seconds": 0, "max_gap_seconds": 0`)
-      == ["Probe top: RETEST", "{row} 0 s, gap 0 s RETEST", too_much, too_long]
   })
 }
 
@@ -226,54 +188,6 @@ fn expect_report(hour: Hour, exit_code: u8, report: Str) {
   })
 }
 
-test "a gap at the run's edge doesn't pass next to a reading of 25 °C" with scenarios {
-  rows: List<Text> = each(["08:00 5", "08:20 5", "09:00 25"], ["07:00 25", "08:20 5", "08:40 5"])
-  report = """
-    Run from 2027-01-04T08:00:00Z to 2027-01-04T09:00:00Z, 3600 s, MKT constant 10000 K
-
-    Probe top: RETEST
-      Mean kinetic temperature  1.409085 to 843.775788 °C   allowed 2 to 8 °C  RETEST
-      Too warm                  0 to 1200 s                 allowed 0 s        RETEST
-      Too cold                  0 to 1200 s                 allowed 0 s        RETEST
-      Missing                   1200 s, longest gap 1200 s  allowed 3600 s     RETEST
-      Seconds against 2 to 8 °C: 2400 inside, 0 outside, 1200 uncertain
-      A reading is outside the limits for missing readings, so a gap may be too.
-
-    Run: RETEST
-    """
-  expect_report(Hour { rows }, 3, report)
-}
-
-test "a gap isn't doubted for another probe's reading, or one beyond a logged edge" with scenarios {
-  hour = Hour {
-    rows: ["07:40 25,25", "08:00 5,4", "08:20 ,10", "08:40 5,4", "09:00 25,25"],
-    constant: "9999.75",
-    max_warm_seconds: 1200,
-    probes: ["top", "door"],
-  }
-
-  report = """
-    Run from 2027-01-04T08:00:00Z to 2027-01-04T09:00:00Z, 3600 s, MKT constant 9999.75 K
-
-    Probe top: PASS
-      Mean kinetic temperature  3.749277 to 6.419642 °C     allowed 2 to 8 °C  PASS
-      Too warm                  0 to 0 s                    allowed 1200 s     PASS
-      Too cold                  0 to 0 s                    allowed 0 s        PASS
-      Missing                   1200 s, longest gap 1200 s  allowed 3600 s     PASS
-      Seconds against 2 to 8 °C: 3600 inside, 0 outside, 0 uncertain
-
-    Probe door: PASS
-      Mean kinetic temperature  6.013466 to 7.009564 °C  allowed 2 to 8 °C  PASS
-      Too warm                  1200 to 1200 s           allowed 1200 s     PASS
-      Too cold                  0 to 0 s                 allowed 0 s        PASS
-      Missing                   0 s, longest gap 0 s     allowed 3600 s     PASS
-      Seconds against 2 to 8 °C: 2400 inside, 1200 outside, 0 uncertain
-
-    Run: PASS
-    """
-  expect_report(hour, 0, report)
-}
-
 const constant_refusal = `plan: "mkt_constant_kelvin": must be 1000 to 50000 `
   + "(83.144 kJ/mol is 10000), and must have at most 6 digits after the point"
 
@@ -310,58 +224,6 @@ test "any other constant is refused, with the range and the unit" (digits: Int, 
   with_example(() => {
     expect run_with_constant(constant) == refusal(constant_refusal)
   })
-}
-
-test "a good freezer doesn't fail on limits for missing readings that it contradicts"
-    with scenarios {
-  report = """
-    Run from 2027-01-04T08:00:00Z to 2027-01-04T09:00:00Z, 3600 s, MKT constant 10000 K
-
-    Probe top: RETEST
-      Mean kinetic temperature  -23.061922 to 843.775788 °C  allowed -25 to -15 °C  RETEST
-      Too warm                  0 to 1200 s                  allowed 0 s            RETEST
-      Too cold                  0 to 1200 s                  allowed 0 s            RETEST
-      Missing                   1200 s, longest gap 1200 s   allowed 3600 s         RETEST
-      Seconds against -25 to -15 °C: 2400 inside, 0 outside, 1200 uncertain
-      A reading is outside the limits for missing readings, so a gap may be too.
-
-    Run: RETEST
-    """
-  expect_report(Hour { rows: ["08:00 -20", "08:40 -20"], limits: (-25, -15) }, 3, report)
-}
-
-test "a probe with no readings doesn't fail on the limits for missing ones" with scenarios {
-  report = """
-    Run from 2027-01-04T08:00:00Z to 2027-01-04T09:00:00Z, 3600 s, MKT constant 1000 K
-
-    Probe top: RETEST
-      Mean kinetic temperature  -200.000000 to 1000.000000 °C  allowed -25 to -15 °C  RETEST
-      Too warm                  0 to 3600 s                    allowed 0 s            RETEST
-      Too cold                  0 to 3600 s                    allowed 0 s            RETEST
-      Missing                   3600 s, longest gap 3600 s     allowed 3600 s         RETEST
-      Seconds against -25 to -15 °C: 0 inside, 0 outside, 3600 uncertain
-      No reading covers any of the run.
-
-    Run: RETEST
-    """
-  expect_report(Hour { rows: [], constant: "1000", limits: (-25, -15) }, 3, report)
-}
-
-test "a probe still fails if it would whatever happened in its gaps" with scenarios {
-  report = """
-    Run from 2027-01-04T08:00:00Z to 2027-01-04T09:00:00Z, 3600 s, MKT constant 50000 K
-
-    Probe top: FAIL
-      Mean kinetic temperature  12.835218 to 965.354130 °C  allowed 2 to 8 °C  FAIL
-      Too warm                  2400 to 3600 s              allowed 0 s        FAIL
-      Too cold                  0 to 1200 s                 allowed 0 s        RETEST
-      Missing                   1200 s, longest gap 1200 s  allowed 3600 s     RETEST
-      Seconds against 2 to 8 °C: 0 inside, 2400 outside, 1200 uncertain
-      A reading is outside the limits for missing readings, so a gap may be too.
-
-    Run: FAIL
-    """
-  expect_report(Hour { rows: ["08:00 14", "08:40 14"], constant: "50000" }, 1, report)
 }
 
 const wide_gaps = `{ "celsius": { "low": -5, "high": 43 } }`
@@ -608,154 +470,6 @@ test "a limit on change of zero gets no verdict" with scenarios {
 
   message = `plan: "probes[0].max_celsius_per_minute.fall": must be more than 0 and at most 100`
   with_example(() => { expect hour.run() == refusal(message) })
-}
-
-fn probe_read_every(interval: Int, name: Str = "top", more_fields: Str = "") -> Text {
-  """
-    \{ "name": "{name}", "accuracy_celsius": 0.25, "resolution_celsius": 0.5,
-      "rounding": "nearest", "interval_seconds": {interval}{more_fields} }
-    """
-}
-
-// A run from 08:00, whose storage and gaps are 2 to 8 °C. Each log is a header, and then rows like
-// "08:20 5" or "08:20:10 5". The logs are named log0, log1 and so on.
-data Trial {
-  logs: List<List<Text>>,
-  probes: List<Text> = [probe_read_every(1200)],
-  end: Text = "2027-01-04T09:00:00Z",
-  max_mkt_celsius: Int = 8,
-  max_warm_seconds: Int = 0,
-  max_cold_seconds: Int = 0,
-  max_missing_seconds: Text? = none,
-}
-
-fn Trial.run(self) -> CommandResult {
-  max_missing = @max_missing_seconds.map(seconds => ", \"max_seconds\": {seconds}") else ""
-  limits = `{ "low": 2, "high": 8 }`
-  write_file(
-    "plan",
-    """
-      \{
-        "start": "2027-01-04T08:00:00Z", "end": "{@end}",
-        "mkt_constant_kelvin": 10000, "mkt_celsius": \{ "low": 2, "high": {@max_mkt_celsius} },
-        "storage_celsius": {limits},
-        "max_warm_seconds": {@max_warm_seconds}, "max_cold_seconds": {@max_cold_seconds},
-        "missing": \{ "celsius": {limits}{max_missing} }, "probes": [{@probes.join(", ")}]
-      }
-      """,
-  )
-
-  var command = "plan"
-  for index, log in @logs {
-    write_file("log{index}", "{log[0]}\n{log[1..].map(row => row_line(row)).join("")}")
-    command.add(" log{index}")
-  }
-
-  run_command(command)
-}
-
-fn row_line(row: Str) -> Text {
-  seconds = if row.count(":") == 1 { ":00" } else { "" }
-  "2027-01-04T{row.replace(" ", "{seconds}Z,")}\n"
-}
-
-test "one reading doesn't pass a run of 30 days" with scenarios {
-  trial = Trial { logs: [["time,top", "08:00 5"]], end: "2027-02-03T08:00:00Z" }
-  report = """
-    Run from 2027-01-04T08:00:00Z to 2027-02-03T08:00:00Z, 2592000 s, MKT constant 10000 K
-
-    Probe top: RETEST
-      Mean kinetic temperature  2.001356 to 7.999001 °C           allowed 2 to 8 °C  PASS
-      Too warm                  0 to 0 s                          allowed 0 s        PASS
-      Too cold                  0 to 0 s                          allowed 0 s        PASS
-      Missing                   2590800 s, longest gap 2590800 s  allowed 259200 s   RETEST
-      Seconds against 2 to 8 °C: 2592000 inside, 0 outside, 0 uncertain
-      More time is missing than the plan allows.
-
-    Run: RETEST
-    """
-  with_example(() => {
-    expect trial.run() == CommandResult { exit_code: 3, stdout: "{report}\n" }
-  })
-}
-
-test "losing a hot reading doesn't turn a failure into a pass" with scenarios {
-  with_example(() => {
-    expect Trial { logs: [["time,top", "08:00 5", "08:20 25", "08:40 5"]] }.run().exit_code == 1
-    expect Trial { logs: [["time,top", "08:00 5", "08:40 5"]] }.run().exit_code == 3
-  })
-}
-
-test "a tenth of the run may be missing, rounded down" with scenarios {
-  trial = Trial {
-    logs: [["time,top,door,back", "08:00 5,5,5"]],
-    probes: [
-      probe_read_every(3249),
-      probe_read_every(3248, "door"),
-      probe_read_every(7200, "back"),
-    ],
-    end: "2027-01-04T09:00:09Z",
-  }
-
-  report = """
-    Run from 2027-01-04T08:00:00Z to 2027-01-04T09:00:09Z, 3609 s, MKT constant 10000 K
-
-    Probe top: PASS
-      Mean kinetic temperature  4.282511 to 5.786115 °C   allowed 2 to 8 °C  PASS
-      Too warm                  0 to 0 s                  allowed 0 s        PASS
-      Too cold                  0 to 0 s                  allowed 0 s        PASS
-      Missing                   360 s, longest gap 360 s  allowed 360 s      PASS
-      Seconds against 2 to 8 °C: 3609 inside, 0 outside, 0 uncertain
-
-    Probe door: RETEST
-      Mean kinetic temperature  4.281899 to 5.786896 °C   allowed 2 to 8 °C  PASS
-      Too warm                  0 to 0 s                  allowed 0 s        PASS
-      Too cold                  0 to 0 s                  allowed 0 s        PASS
-      Missing                   361 s, longest gap 361 s  allowed 360 s      RETEST
-      Seconds against 2 to 8 °C: 3609 inside, 0 outside, 0 uncertain
-      More time is missing than the plan allows.
-
-    Probe back: PASS
-      Mean kinetic temperature  4.500000 to 5.500000 °C  allowed 2 to 8 °C  PASS
-      Too warm                  0 to 0 s                 allowed 0 s        PASS
-      Too cold                  0 to 0 s                 allowed 0 s        PASS
-      Missing                   0 s, longest gap 0 s     allowed 360 s      PASS
-      Seconds against 2 to 8 °C: 3609 inside, 0 outside, 0 uncertain
-
-    Run: RETEST
-    """
-  with_example(() => {
-    expect trial.run() == CommandResult { exit_code: 3, stdout: "{report}\n" }
-  })
-}
-
-type Minute = Int where 0 <= it < 60
-
-test "a limit on missing time that's left out or null is as if a tenth were given" (
-  minutes: Minute,
-  seconds: Minute,
-) with scenarios {
-  length = 60 * minutes + seconds
-  if length == 0 { return }
-  trial = Trial {
-    logs: [["time,top", "08:00 5", "08:20 5"]],
-    end: "2027-01-04T08:{minutes.zero_pad(2)}:{seconds.zero_pad(2)}Z",
-  }
-
-  with_example(() => {
-    given = Trial { ..trial, max_missing_seconds: "{length / 10}" }.run()
-    expect given.exit_code == if length - 2400 > length / 10 { 3 } else { 0 }
-    expect trial.run() == given
-    expect Trial { ..trial, max_missing_seconds: "null" }.run() == given
-  })
-}
-
-test "a limit on missing time that the plan gives is used, however large" with scenarios {
-  trial = Trial { logs: [["time,top", "08:00 5"]], max_missing_seconds: "400000000000" }
-  with_example(() => {
-    result = trial.run()
-    expect result.exit_code == 0 and result.stdout.contains("  allowed 400000000000 s  PASS\n")
-  })
 }
 
 const interval_refusal = `plan: "probes[0].interval_seconds": must be 1 to 7200, `
