@@ -1,6 +1,7 @@
 // Runs whose probes have a correction from a calibration certificate.
 import server/scenarios { CommandResult, run_command, write_file }
-import ../main { example_plan, example_report, refusal, with_example }
+import ../main { example_report, refusal, with_example }
+import ../plan { door_with }
 import ./trial { Probe, Trial, log }
 
 const half_past = "2027-01-04T08:30:00Z"
@@ -153,10 +154,7 @@ test "a correction doesn't hide the side that a reading was rounded toward zero 
 
 // Runs the example with a correction for its probe "door".
 fn run_example_with(correction: Str) -> CommandResult {
-  write_file(
-    "plan",
-    example_plan.replace(`"down"`, "\"down\", \"correction_celsius\": {correction}"),
-  )
+  write_file("plan", door_with("correction_celsius", correction))
   run_command("plan log")
 }
 
