@@ -23,7 +23,8 @@ test "a broken probe's error code neither passes a run nor fails it" with scenar
 
 test "a code that's beyond any temperature is refused with its time too" with scenarios {
   code = each("-999", "9999")
-  trial = Trial { logs: [log("top", ["08:20 {code}"])], probes: [top] }
+  logged = each(log("top", ["08:20 {code}"]), log("top", ["08:00 5", "08:20 {code}", "08:40 5"]))
+  trial = Trial { logs: [logged], probes: [top] }
   expect trial.run() == refusal("log0: {unreadable(code, "08:20")}")
 }
 

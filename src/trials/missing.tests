@@ -31,6 +31,38 @@ test "the report gives the limits on missing time, and each one that's broken" w
   })
 }
 
+test "a gap may be as long as the plan allows, and not a second longer" with scenarios {
+  trial = Trial {
+    logs: [log("top,door", ["08:00 5,5", "08:20 5,5", "08:40 5,5"])],
+    probes: [Probe { interval: 900 }, Probe { name: "door", interval: 899 }],
+    missing: (4.5, 5.5),
+    max_missing_seconds: "1200",
+    max_gap_seconds: 300,
+  }
+
+  report = """
+    Run from 2027-01-04T08:00:00Z to 2027-01-04T09:00:00Z, 3600 s, MKT constant 10000 K
+
+    Probe top: PASS
+      Mean kinetic temperature  4.500000 to 5.500000 °C   allowed 2 to 8 °C          PASS
+      Too warm                  0 to 0 s                  allowed 0 s                PASS
+      Too cold                  0 to 0 s                  allowed 0 s                PASS
+      Missing                   900 s, longest gap 300 s  allowed 1200 s, gap 300 s  PASS
+      Seconds against 2 to 8 °C: 3600 inside, 0 outside, 0 uncertain
+
+    Probe door: RETEST
+      Mean kinetic temperature  4.500000 to 5.500000 °C   allowed 2 to 8 °C          PASS
+      Too warm                  0 to 0 s                  allowed 0 s                PASS
+      Too cold                  0 to 0 s                  allowed 0 s                PASS
+      Missing                   903 s, longest gap 301 s  allowed 1200 s, gap 300 s  RETEST
+      Seconds against 2 to 8 °C: 3600 inside, 0 outside, 0 uncertain
+      A gap is longer than the plan allows.
+
+    Run: RETEST
+    """
+  trial.expect_report(3, report)
+}
+
 test "one reading doesn't pass a run of 30 days" with scenarios {
   trial = Trial { logs: [log("top", ["08:00 5"])], end: "2027-02-03T08:00:00Z" }
 

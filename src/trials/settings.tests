@@ -1,4 +1,4 @@
-// Runs whose plans have settings at the ends of their ranges, or beyond them.
+// Runs that try the plan's other settings, and the ends of their ranges.
 import server/scenarios { run_command, write_file }
 import ../main { example_plan, refusal, with_example }
 import ../temperature { Degrees }
@@ -6,6 +6,80 @@ import ./trial { Probe, Range, Trial, log }
 
 // This passes, unless a test changes it.
 const steady = Trial { logs: [log("top", ["08:00 5", "08:20 5", "08:40 5"])] }
+
+test "a freezer's readings may be rounded up or toward zero, and shifted afterward" with scenarios {
+  probe = Probe { accuracy: 0.1, resolution: 1, rounding: "toward_zero" }
+  rows: List<Str> = ["08:00 -20,-16,-15.7", "08:20 -20,-16,-15.7", "08:40 -20,-16,-15.7"]
+  trial = Trial {
+    logs: [log("up,cut,shifted", rows)],
+    probes: [
+      Probe { ..probe, name: "up", rounding: "up" },
+      Probe { ..probe, name: "cut" },
+      Probe { ..probe, name: "shifted" },
+    ],
+    mkt: (-25, -15),
+    storage: (-25, -15),
+    missing: (-25, -15),
+  }
+
+  report = """
+    Run from 2027-01-04T08:00:00Z to 2027-01-04T09:00:00Z, 3600 s, MKT constant 10000 K
+
+    Probe up: PASS
+      Mean kinetic temperature  -21.100000 to -19.900000 °C  allowed -25 to -15 °C  PASS
+      Too warm                  0 to 0 s                     allowed 0 s            PASS
+      Too cold                  0 to 0 s                     allowed 0 s            PASS
+      Missing                   0 s, longest gap 0 s         allowed 360 s          PASS
+      Seconds against -25 to -15 °C: 3600 inside, 0 outside, 0 uncertain
+
+    Probe cut: PASS
+      Mean kinetic temperature  -17.100000 to -15.900000 °C  allowed -25 to -15 °C  PASS
+      Too warm                  0 to 0 s                     allowed 0 s            PASS
+      Too cold                  0 to 0 s                     allowed 0 s            PASS
+      Missing                   0 s, longest gap 0 s         allowed 360 s          PASS
+      Seconds against -25 to -15 °C: 3600 inside, 0 outside, 0 uncertain
+
+    Probe shifted: RETEST
+      Mean kinetic temperature  -16.800000 to -14.600000 °C  allowed -25 to -15 °C  RETEST
+      Too warm                  0 to 3600 s                  allowed 0 s            RETEST
+      Too cold                  0 to 0 s                     allowed 0 s            PASS
+      Missing                   0 s, longest gap 0 s         allowed 360 s          PASS
+      Seconds against -25 to -15 °C: 0 inside, 0 outside, 3600 uncertain
+
+    Run: RETEST
+    """
+  trial.expect_report(3, report)
+}
+
+test "cold time may use up its allowance, and one second more fails" with scenarios {
+  rows: List<Str> = ["08:00 1,1", "08:10 5,", "08:10:01 ,5", "08:30 5,5", "08:50 5,5"]
+  trial = Trial {
+    logs: [log("top,door", rows)],
+    probes: [Probe {}, Probe { name: "door" }],
+    max_cold_seconds: 600,
+  }
+
+  report = """
+    Run from 2027-01-04T08:00:00Z to 2027-01-04T09:00:00Z, 3600 s, MKT constant 10000 K
+
+    Probe top: PASS
+      Mean kinetic temperature  3.956378 to 4.955570 °C  allowed 2 to 8 °C  PASS
+      Too warm                  0 to 0 s                 allowed 0 s        PASS
+      Too cold                  600 to 600 s             allowed 600 s      PASS
+      Missing                   0 s, longest gap 0 s     allowed 360 s      PASS
+      Seconds against 2 to 8 °C: 3000 inside, 600 outside, 0 uncertain
+
+    Probe door: FAIL
+      Mean kinetic temperature  3.955441 to 4.954632 °C  allowed 2 to 8 °C  PASS
+      Too warm                  0 to 0 s                 allowed 0 s        PASS
+      Too cold                  601 to 601 s             allowed 600 s      FAIL
+      Missing                   0 s, longest gap 0 s     allowed 360 s      PASS
+      Seconds against 2 to 8 °C: 2999 inside, 601 outside, 0 uncertain
+
+    Run: FAIL
+    """
+  trial.expect_report(1, report)
+}
 
 const constant_refusal = `plan: "mkt_constant_kelvin": must be 1000 to 50000 `
   + "(83.144 kJ/mol is 10000), and must have at most 6 digits after the point"
