@@ -5,13 +5,12 @@ import csv
 import json
 import time
 import ./log_format
-import ./overlaps { Schedule }
 import ./plan { Instant, Invalid, Plan, time_column }
 import ./temperature { Degrees, Stated }
 import ./timeline { Elapsed, Reading }
 
 // One log's readings, by probe. A probe has an entry if the log has a column for it.
-pub type ParsedLog { file_name: Text, by_probe: Map<Text, List<Reading>> }
+pub type ParsedLog { pub readonly file_name: Text, pub readonly by_probe: Map<Text, List<Reading>> }
 
 pub spec fn ParsedLog.has(self, name: Str, reading: Reading) -> Bool {
   @by_probe.get(name) is some(logged) and logged.has(reading)
@@ -29,6 +28,10 @@ pub spec fn ParsedLog.is_from(self, text: Str, plan: Plan) -> Bool {
       @has(name, reading) == log_format.gives(text, plan, name, reading)
     }
   }
+}
+
+pub spec fn any_is_from(logs: [ParsedLog], text: Str, plan: Plan) -> Bool {
+  any log in logs { log.is_from(text, plan) }
 }
 
 pub fn parse(plan: Plan, file_name: Str, text: Str) -> ParsedLog fails Invalid {
@@ -206,9 +209,9 @@ fn bad_cell(rows: csv.Reader, index: Size, expected: Str) -> Invalid {
   }
 }
 
-// Whether the logs give this probe one reading at each time, and no two of them clash.
+// Whether the logs give this probe one reading at each time.
 pub spec fn agree(logs: [ParsedLog], name: Str) -> Bool {
-  not has_clash(logs, name) and every first: Reading {
+  every first: Reading {
     every second: Reading {
       if any_has(logs, name, first) and any_has(logs, name, second) {
         first.at != second.at or first.shown == second.shown
@@ -252,7 +255,6 @@ pub fn readings(logs: [ParsedLog], plan: Plan, name: Str) -> List<Reading> fails
     }
   }
 
-  check_overlaps(logs, name)
   ordered
 }
 
@@ -278,64 +280,4 @@ fn conflict(plan: Plan, name: Str, first: Reading, second: Reading) -> Invalid {
   Invalid {
     message: "the probe {json.quote(name)} reads both {shown[0]} and {shown[1]} at {instant}",
   }
-}
-
-// Whether each has a reading of this probe that's earlier than the other's last, and they share
-// none of its reading times.
-spec fn ParsedLog.clashes_with(self, other: ParsedLog, name: Str) -> Bool {
-  @by_probe.get(name) is some(ours)
-    and other.by_probe.get(name) is some(theirs)
-    and (any our in ours {
-      any their in theirs { our.at < their.at }
-    })
-    and (any our in ours {
-      any their in theirs { their.at < our.at }
-    })
-    and every our in ours {
-      every their in theirs { our.at != their.at }
-    }
-}
-
-spec fn has_clash(logs: [ParsedLog], name: Str) -> Bool {
-  any one in logs {
-    any other in logs { one.clashes_with(other, name) }
-  }
-}
-
-fn check_overlaps(logs: [ParsedLog], name: Str) fails Invalid {
-  claim succeeds != has_clash(logs, name)
-
-  schedules = logs.filter_map(log => log.schedule(name))
-  if overlaps.find_clash(schedules) is some((earlier, later)) {
-    prove any log in logs { log.has_schedule(name, earlier) }
-    prove any log in logs { log.has_schedule(name, later) }
-    prove every one in logs {
-      every other in logs {
-        if one.has_schedule(name, earlier) and other.has_schedule(name, later) {
-          one.clashes_with(other, name)
-        }
-      }
-    } by {
-      schedules_clash_as_logs_do(one, other, name, earlier, later)
-    }
-
-    fail Invalid {
-      message: "{earlier.file_name} and {later.file_name} overlap for the probe {json.quote(name)}, "
-        + "but share none of its reading times, so one may be another cabinet's log",
-    }
-  }
-}
-
-fn ParsedLog.schedule(self, name: Str) -> Schedule? {
-  claim if result is some(found) {
-    @has_schedule(name, found)
-  } else {
-    every reading: Reading { not @has(name, reading) }
-  }
-
-  logged = try @by_probe.get(name)
-  if logged.is_empty() { return none }
-  var times = logged.map(reading => reading.at)
-  times.sort()
-  Schedule { file_name: @file_name, times }
 }

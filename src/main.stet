@@ -8,7 +8,8 @@ import io
 import system
 import ./log_format
 import ./logs { ParsedLog }
-import ./plan { Plan }
+import ./overlaps
+import ./plan { Plan, PlannedProbe }
 import ./report
 import ./run
 import ./timeline { Evidence, Reading }
@@ -84,6 +85,12 @@ spec fn is_evidence_for(run_plan: Plan, probes: [Evidence]) -> Bool {
   }
 }
 
+fn evidence_of(run_plan: Plan, probe: PlannedProbe, gathered: [ParsedLog]) -> Evidence {
+  readings = logs.readings(gathered, run_plan, probe.name)
+  overlaps.check(gathered, probe.name)
+  run_plan.evidence(probe, readings)
+}
+
 fn read_evidence(run_plan: Plan, files: [cli.File]) -> List<Evidence> {
   claim before io.read_text(path, _) {
     any file in files { path == file.path() }
@@ -116,14 +123,11 @@ fn read_evidence(run_plan: Plan, files: [cli.File]) -> List<Evidence> {
 
   var evidence = List<Evidence>()
   for probe in run_plan.probes {
-    found = run_plan.evidence(probe, logs.readings(gathered, run_plan, probe.name)) catch e {
-      fail Failure { message: e.message }
-    }
-
+    found = evidence_of(run_plan, probe, gathered) catch e { fail Failure { message: e.message } }
     evidence.push(found)
   }
 
-  proof logs.overlaps_share_readings(gathered, run_plan)
+  proof overlaps.texts_share_readings(gathered, run_plan)
   evidence
 }
 
