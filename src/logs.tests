@@ -1,13 +1,15 @@
+import ./pool
+
 const example_plan: [u8] = embed "../examples/plan.json"
 
 // Returns what these logs hold for the probe "top". The run starts at 08:00:00Z.
-fn top_readings(texts: [Str]) -> List<(Int, Degrees)> {
+pub fn top_readings(texts: [Str]) -> List<(Int, Degrees)> {
   parsed = plan.parse(example_plan)
   logs = texts.map(text => parse(parsed, "log", text))
-  readings(logs, parsed, "top").map(reading => (Int(reading.at), Degrees(reading.shown)))
+  pool.readings(logs, parsed, "top").map(reading => (Int(reading.at), Degrees(reading.shown)))
 }
 
-fn refusal(texts: [Str]) -> Text {
+pub fn refusal(texts: [Str]) -> Text {
   _ = top_readings(texts) catch Invalid(invalid) { return invalid.message }
   "accepted"
 }
@@ -15,12 +17,6 @@ fn refusal(texts: [Str]) -> Text {
 test "an empty cell is no reading" {
   log = "door,time,top\n1,2027-01-04T07:59:00Z,4.5\n2,2027-01-04T08:01:00Z,\n"
   expect top_readings([log]) == [(-60, 4.5)]
-}
-
-test "logs may overlap, be out of order and use other offsets" {
-  first = "time,top\n2027-01-04T08:02:00Z,6\n2027-01-04T08:01:00Z,5\n"
-  second = "time,top\n2027-01-04T09:01:00+01:00,5.0\n2027-01-04T09:00:00+01:00,-4\n"
-  expect top_readings([first, second]) == [(0, -4), (60, 5), (120, 6)]
 }
 
 test "a spreadsheet's marks, spaces and empty rows are accepted" {
@@ -54,16 +50,9 @@ test "a log that's cut anywhere is refused, or has only true readings" (
   }
 }
 
-test "two different readings at one time are refused" {
-  expect refusal([
-    "time,top\n2027-01-04T08:01:00Z,5\n", "time,top\n2027-01-04T09:01:00+01:00,9.5\n",
-  ]) == `the probe "top" reads both 5 and 9.5 at 2027-01-04T08:01:00Z`
-}
-
 test "columns must match the plan" {
   expect refusal([each("", "when,top\n")]) == `the first line must name a column "time"`
   expect refusal(["time,top,Door\n"]) == `the column "Door" isn't a probe in the plan`
-  expect refusal(["time,door\n"]) == `no log has a column for the probe "top"`
   expect refusal([each("time,top,top\n", "time,top, top\n")])
     == "two columns have the same name, on line 1"
   expect refusal(["time,top\n2027-01-04T08:00:00Z,4,5\n"])

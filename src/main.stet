@@ -10,6 +10,7 @@ import ./log_format
 import ./logs { ParsedLog }
 import ./overlaps
 import ./plan { Plan, PlannedProbe }
+import ./pool
 import ./report
 import ./run
 import ./timeline { Evidence, Reading }
@@ -86,7 +87,7 @@ spec fn is_evidence_for(run_plan: Plan, probes: [Evidence]) -> Bool {
 }
 
 fn evidence_of(run_plan: Plan, probe: PlannedProbe, gathered: [ParsedLog]) -> Evidence {
-  readings = logs.readings(gathered, run_plan, probe.name)
+  readings = pool.readings(gathered, run_plan, probe.name)
   overlaps.check(gathered, probe.name)
   run_plan.evidence(probe, readings)
 }

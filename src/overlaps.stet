@@ -13,8 +13,9 @@ part proofs/overlaps
 
 import json
 import ./log_format
-import ./logs { ParsedLog, agree, any_is_from }
+import ./logs { ParsedLog, any_is_from }
 import ./plan { Invalid, Plan }
+import ./pool { agree }
 import ./timeline { Elapsed, Reading }
 
 // Whether each has a reading of this probe that's earlier than the other's last, and they share
