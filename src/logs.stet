@@ -38,8 +38,9 @@ pub fn parse(plan: Plan, file_name: Str, text: Str) -> ParsedLog fails Invalid {
   claim succeeds == log_format.is_understood(text, plan)
   claim if succeeds { result.is_from(text, plan) }
 
-  var log = ParsedLog { file_name, by_probe: Map() }
-  log.add_rows(plan, text) catch csv.ParseError(e) { fail Invalid { message: "{e}" } }
+  log = parse_table(plan, file_name, text) catch csv.ParseError(e) {
+    fail Invalid { message: "{e}" }
+  }
 
   // What's left of a cut cell can still be valid, as 4 is of 41.5, or the offset +05 of +05:30.
   if not text.ends_with("\n") {
@@ -51,16 +52,9 @@ pub fn parse(plan: Plan, file_name: Str, text: Str) -> ParsedLog fails Invalid {
   log
 }
 
-fn ParsedLog.add_rows(edit self, plan: Plan, text: Str) {
+fn parse_table(plan: Plan, file_name: Str, text: Str) -> ParsedLog {
   claim succeeds == log_format.is_table_understood(text, plan)
-  claim if succeeds {
-    every name: Text {
-      every reading: Reading {
-        @has(name, reading)
-          == ((old self).has(name, reading) or log_format.gives(text, plan, name, reading))
-      }
-    }
-  }
+  claim if succeeds { result.is_from(text, plan) }
 
   spec table = log_format.rows_of(text)
   spec body = csv.without_bom(text, true)
@@ -74,42 +68,46 @@ fn ParsedLog.add_rows(edit self, plan: Plan, text: Str) {
   prove table.size > 0 and table[1..] == csv.table_of(rows.remaining(), ',')
   prove are_names_of(rows.names, table[0])
   prove is_only_time_column(rows.names, time_index)
-  @add_columns(plan, rows.names)
+  var log = empty_log(plan, file_name, rows.names)
 
   prove log_format.is_header_understood(table[0], plan)
   spec var done = 1
   while rows.next() {
     invariant 1 <= done <= table.size, table[done..] == csv.table_of(rows.remaining(), ',')
     invariant are_names_of(rows.names, table[0]), is_only_time_column(rows.names, time_index)
-    invariant @has_columns(plan, rows.names)
+    invariant log.has_columns(plan, rows.names)
     invariant rows.separator_byte() == ',', rows.has_usable_header(), rows.max_cells == no_limit
     invariant csv.is_table(body, ',', no_limit) == csv.is_table(rows.remaining(), ',', no_limit)
     invariant every index in 0..done { table[index].size == table[0].size }
     invariant every index in 1..done { log_format.is_row_understood(table[0], table[index], plan) }
     invariant every name: Text {
       every reading: Reading {
-        @has(name, reading)
-          == ((old self).has(name, reading) or any index in 1..done {
-            log_format.row_gives(table[0], table[index], plan, name, reading)
-          })
+        log.has(name, reading) == any index in 1..done {
+          log_format.row_gives(table[0], table[index], plan, name, reading)
+        }
       }
     }
 
-    @add_row(plan, rows, time_index, proof_only(table[0]), proof_only(table[done]))
+    log.add_row(plan, rows, time_index, proof_only(table[0]), proof_only(table[done]))
     spec done += 1
   }
+
+  log
 }
 
-fn ParsedLog.add_columns(edit self, plan: Plan, names: [Text]) {
+// Returns a log that has these columns, and no readings yet.
+fn empty_log(plan: Plan, file_name: Str, names: [Text]) -> ParsedLog {
   claim succeeds == every name in names {
     name == time_column or plan.probes.any(probe => probe.name == name)
   }
 
-  claim if succeeds { @has_columns(plan, names) }
-  claim every name: Text {
-    every reading: Reading { @has(name, reading) == (old self).has(name, reading) }
+  claim if succeeds {
+    result.has_columns(plan, names) and every name: Text {
+      every reading: Reading { not result.has(name, reading) }
+    }
   }
 
+  var log = ParsedLog { file_name, by_probe: Map() }
   for name in names {
     if name == time_column { continue }
 
@@ -118,8 +116,10 @@ fn ParsedLog.add_columns(edit self, plan: Plan, names: [Text]) {
       fail Invalid { message: "the column {json.quote(name)} isn't a probe in the plan" }
     }
 
-    _ = @by_probe.get_or_insert(name, [])
+    log.by_probe[name] = []
   }
+
+  log
 }
 
 // `header` and `row` are the cells as they are in the log's text.
