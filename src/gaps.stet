@@ -17,10 +17,10 @@ pub data Gaps {
   longest: Seconds,
   is_whole_run: Bool,
   // The readings prove that the cabinet left the limits that the gaps are assumed to stay within.
-  are_limits_contradicted: Bool,
+  are_missing_limits_contradicted: Bool,
 }
 
-pub type Doubt = no_readings | too_much_missing | gap_too_long | limits_contradicted
+pub type Doubt = no_readings | too_much_missing | gap_too_long | missing_limits_contradicted
 
 // These definitions go second by second over the readings, and know nothing of spans.
 pub spec fn missing_seconds(evidence: Evidence) -> Int {
@@ -63,7 +63,7 @@ pub spec fn contradicts_missing_limits(evidence: Evidence) -> Bool {
 }
 
 // A limit on change isn't used if the readings contradict it, or cover none of the run.
-pub spec fn without_unused_limit(evidence: Evidence) -> Evidence {
+pub spec fn without_unused_change_limit(evidence: Evidence) -> Evidence {
   is_unused = contradicts_change_limit(evidence) or is_gap(evidence, 0, evidence.run_length)
   if is_unused { evidence.without_change_limit() } else { evidence }
 }
@@ -72,7 +72,7 @@ pub spec fn without_unused_limit(evidence: Evidence) -> Evidence {
 // readings contradict those or cover none of the run.
 pub spec fn trusted(evidence: Evidence) -> Evidence {
   is_unfounded = is_gap(evidence, 0, evidence.run_length) or contradicts_missing_limits(evidence)
-  usable = without_unused_limit(evidence)
+  usable = without_unused_change_limit(evidence)
   if is_unfounded { usable.assuming(any_stated) } else { usable }
 }
 
@@ -81,7 +81,7 @@ pub spec fn Gaps.describe(self, evidence: Evidence) -> Bool {
     and has_gap(evidence, @longest)
     and not has_gap(evidence, @longest + 1)
     and @is_whole_run == is_gap(evidence, 0, evidence.run_length)
-    and @are_limits_contradicted == contradicts_missing_limits(evidence)
+    and @are_missing_limits_contradicted == contradicts_missing_limits(evidence)
 }
 
 pub fn measure(timeline: Timeline, evidence: Evidence) -> Gaps {
@@ -96,13 +96,13 @@ pub fn measure(timeline: Timeline, evidence: Evidence) -> Gaps {
   longest = missing.max() else 0
   proof longest_span_is_longest_gap(timeline, evidence, longest)
   proof count_tells_gaps(evidence)
-  proof spans_leave_limits(timeline, evidence)
+  proof spans_leave_missing_limits(timeline, evidence)
   proof only_gaps_are_out_of_reach(evidence)
   Gaps {
     seconds,
     longest,
     is_whole_run: seconds == timeline.length,
-    are_limits_contradicted: seconds > 0
+    are_missing_limits_contradicted: seconds > 0
       and (timeline.spans.any(span => not span.band.overlaps(evidence.missing_limits))
         or has_outlier_beyond_edge(timeline, evidence)
         or envelope.are_gaps_out_of_reach(timeline, evidence)),
@@ -112,7 +112,7 @@ pub fn measure(timeline: Timeline, evidence: Evidence) -> Gaps {
 // A reading next to a gap has a span of its own, unless the gap reaches the run's start or end.
 fn has_outlier_beyond_edge(timeline: Timeline, evidence: Evidence) -> Bool {
   proved require timeline.is_of(evidence)
-  claim result == leaves_limits_beyond_edge(evidence)
+  claim result == leaves_missing_limits_beyond_edge(evidence)
 
   proof readings_are_in_order(evidence)
   starts_in_gap = timeline.spans[0].is_missing
@@ -134,7 +134,7 @@ pub spec fn Doubt.applies(self, evidence: Evidence, allowance: Allowance) -> Boo
     :no_readings => is_gap(evidence, 0, evidence.run_length)
     :too_much_missing => missing_seconds(evidence) > allowance.max_seconds
     :gap_too_long => allowance.max_gap_seconds is some(limit) and has_gap(evidence, limit + 1)
-    :limits_contradicted => contradicts_missing_limits(evidence)
+    :missing_limits_contradicted => contradicts_missing_limits(evidence)
   }
 }
 
@@ -143,6 +143,6 @@ pub fn Gaps.doubts(self, allowance: Allowance) -> List<Doubt> {
     :no_readings => @is_whole_run
     :too_much_missing => @seconds > allowance.max_seconds
     :gap_too_long => allowance.max_gap_seconds is some(limit) and @longest > limit
-    :limits_contradicted => @are_limits_contradicted
+    :missing_limits_contradicted => @are_missing_limits_contradicted
   })
 }

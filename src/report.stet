@@ -17,10 +17,11 @@ table word(verdict: Verdict) -> Str {
 }
 
 table explain(doubt: Doubt) -> Str {
-  :no_readings         => "No reading covers any of the run."
-  :too_much_missing    => "More time is missing than the plan allows."
-  :gap_too_long        => "A gap is longer than the plan allows."
-  :limits_contradicted => "A reading is outside the limits for missing readings, so a gap may be too."
+  :no_readings                 => "No reading covers any of the run."
+  :too_much_missing            => "More time is missing than the plan allows."
+  :gap_too_long                => "A gap is longer than the plan allows."
+  :missing_limits_contradicted =>
+    "A reading is outside the limits for missing readings, so a gap may be too."
 }
 
 pub fn write(plan: Plan, outcome: Outcome) -> Text {

@@ -1,4 +1,7 @@
 // Decides what one probe's evidence proves, and what that means for the run.
+//
+// The plan makes two assumptions that a probe's readings can contradict. The missing limits are
+// `missing.celsius`, the range that gaps stay in. The change limit is `max_celsius_per_minute`.
 import ./change { Course }
 import ./envelope { contradicts_change_limit, has_gaps_out_of_reach }
 import ./excursions { Excursions, SecondsRange, cold_seconds, warm_seconds }
@@ -41,12 +44,12 @@ pub fn assess(evidence: Evidence, criteria: Criteria) -> Assessment {
 
   var timeline = Timeline.of(evidence)
   measured = gaps.measure(timeline, evidence)
-  if measured.is_whole_run or measured.are_limits_contradicted { timeline.widen_gaps() }
+  if measured.is_whole_run or measured.are_missing_limits_contradicted { timeline.widen_gaps() }
 
   too_fast_at = envelope.first_too_fast(evidence)
   if evidence.change_limit is some(limit) and too_fast_at is none and not measured.is_whole_run {
-    proof gaps.trusted_limit_has_course(evidence)
-    missing_limits = if measured.are_limits_contradicted {
+    proof gaps.trusted_change_limit_has_course(evidence)
+    missing_limits = if measured.are_missing_limits_contradicted {
       any_stated
     } else {
       evidence.missing_limits
@@ -219,7 +222,7 @@ pub proof fn no_gap_passes_next_to_an_outlier(
 
 // A probe whose readings contradict the limits for missing ones, or cover none of the run, fails
 // only if it would fail whatever happened in its gaps, within its limit on change if that's used.
-pub proof fn no_failure_rests_on_unfounded_limits(
+pub proof fn no_failure_rests_on_unfounded_missing_limits(
   found: Assessment,
   evidence: Evidence,
   criteria: Criteria,
@@ -230,7 +233,7 @@ pub proof fn no_failure_rests_on_unfounded_limits(
   require leaves_missing_limits(evidence)
     or has_gaps_out_of_reach(evidence)
     or missing_seconds(evidence) == evidence.run_length
-  require gaps.without_unused_limit(evidence)
+  require gaps.without_unused_change_limit(evidence)
     .assuming(Band { low: -200, high: 1000 })
     .allows(history)
 
@@ -263,9 +266,9 @@ pub proof fn no_swing_is_missed(
   assessments_hold_for_every_history(found, evidence, criteria, history, weight)
 }
 
-// A probe is faulted for changing too fast exactly when its readings contradict its limit, and then
-// it can't pass.
-pub proof fn no_contradicted_limit_passes(
+// A probe is faulted for changing too fast exactly when its readings contradict its limit on
+// change, and then it can't pass.
+pub proof fn no_contradicted_change_limit_passes(
   found: Assessment,
   evidence: Evidence,
   criteria: Criteria,
@@ -276,8 +279,8 @@ pub proof fn no_contradicted_limit_passes(
   claim if contradicts_change_limit(evidence) { found.verdict(criteria) != :passed }
 }
 
-// Such a probe fails only if every history would that its log allows without the limit.
-pub proof fn no_failure_rests_on_a_contradicted_limit(
+// Such a probe fails only if every history would that its log allows without the limit on change.
+pub proof fn no_failure_rests_on_a_contradicted_change_limit(
   found: Assessment,
   evidence: Evidence,
   criteria: Criteria,
@@ -290,7 +293,7 @@ pub proof fn no_failure_rests_on_a_contradicted_limit(
 
   claim if found.verdict(criteria) == :failed { not criteria.accept(history, weight) }
 
-  gaps.contradicted_limit_is_ignored(evidence)
+  gaps.contradicted_change_limit_is_ignored(evidence)
   assessments_hold_for_every_history(found, evidence, criteria, history, weight)
 }
 

@@ -78,7 +78,7 @@ test "cold that's rounded toward zero and then corrected by whole steps doesn't 
 test "a gap doesn't pass next to an outlier that's corrected to between two steps" {
   probe = Probe { accuracy: 0, resolution: 1, rounding: :toward_zero, correction: -0.6 }
   found = assess(Evidence { ..evidence_of([13, none]), probe }, criteria)
-  expect found.gaps.doubts(criteria.allowance) == [:limits_contradicted]
+  expect found.gaps.doubts(criteria.allowance) == [:missing_limits_contradicted]
 }
 
 test "a gap passes only if the worst that it could hide would" {
@@ -115,12 +115,12 @@ test "missing time is limited in all, and in one stretch" {
 
 test "limits for missing readings aren't trusted once the cabinet has left them" {
   expect doubts_about([12.5, 1.5, none]) == []
-  expect doubts_about([12.500001, none]) == [:limits_contradicted]
-  expect doubts_about([none, 1.499999]) == [:limits_contradicted]
+  expect doubts_about([12.500001, none]) == [:missing_limits_contradicted]
+  expect doubts_about([none, 1.499999]) == [:missing_limits_contradicted]
   expect doubts_about([30, -30]) == []  // Nothing is missing, so they aren't relied on.
 }
 
-test "only contradicted limits, or no readings, let a gap be any temperature" {
+test "only contradicted missing limits, or no readings, let a gap be any temperature" {
   strict = Criteria { ..criteria, allowance: Allowance { max_seconds: 0, max_gap_seconds: 0 } }
   expect assess(evidence_of([12.5, none]), strict).excursions.cold.most == 0
   expect assess(evidence_of([12.500001, none]), strict).excursions.cold.most == 10
@@ -134,7 +134,7 @@ fn is_contradicted(readings: [(Elapsed, Stated)]) -> Bool {
     readings: readings.map(((at, shown)) => Reading { at, shown }),
   }
 
-  assess(evidence, criteria).gaps.are_limits_contradicted
+  assess(evidence, criteria).gaps.are_missing_limits_contradicted
 }
 
 test "the readings next to a gap count, however far outside the run they are" {
@@ -172,7 +172,7 @@ test "a limit on change counts the swings between readings" {
   expect assess_limited([5, 5, 5], ChangeLimit { rise: 60, fall: 60 }).verdict(criteria) == :retest
 }
 
-test "a contradicted limit changes nothing, except that the probe can't pass" (
+test "a contradicted limit on change alters nothing, except that the probe can't pass" (
   others: List<Stated?>,
 ) {
   readings: List<Stated?> = [4, 6.000001] + others
@@ -181,7 +181,7 @@ test "a contradicted limit changes nothing, except that the probe can't pass" (
   expect found.verdict(criteria) == if verdict_of(readings) == :failed { :failed } else { :retest }
 }
 
-test "a limit isn't used if no reading covers any of the run" {
+test "a limit on change isn't used if no reading covers any of the run" {
   evidence = Evidence { ..evidence_of([none]), readings: [Reading { at: 10, shown: 5 }] }
   expect assess(Evidence { ..evidence, change_limit: gentle }, criteria)
     == assess(evidence, criteria)

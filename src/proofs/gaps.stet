@@ -64,7 +64,7 @@ proof fn longest_span_is_longest_gap(timeline: Timeline, evidence: Evidence, lon
 }
 
 // Whether a reading outside the run is surely outside the limits, and next to a gap at that edge.
-spec fn leaves_limits_beyond_edge(evidence: Evidence) -> Bool {
+spec fn leaves_missing_limits_beyond_edge(evidence: Evidence) -> Bool {
   any index, reading in evidence.readings {
     not evidence.probe.band(reading.shown).overlaps(evidence.missing_limits)
       and ((reading.at < 0 and borders_gap(evidence, index, 0))
@@ -107,10 +107,10 @@ proof fn standing_reading_has_span(
   prove span.band == evidence.probe.band(evidence.readings[index].shown)
 }
 
-proof fn spans_leave_limits(timeline: Timeline, evidence: Evidence) {
+proof fn spans_leave_missing_limits(timeline: Timeline, evidence: Evidence) {
   require timeline.is_of(evidence)
 
-  spec is_found = leaves_limits_beyond_edge(evidence)
+  spec is_found = leaves_missing_limits_beyond_edge(evidence)
     or any span in timeline.spans { not span.band.overlaps(evidence.missing_limits) }
 
   claim leaves_missing_limits(evidence) == is_found
@@ -142,7 +142,7 @@ proof fn only_gaps_are_out_of_reach(evidence: Evidence) {
 }
 
 // If a probe is judged by its limit on change, some course keeps to that and to all the rest.
-pub proof fn trusted_limit_has_course(evidence: Evidence) {
+pub proof fn trusted_change_limit_has_course(evidence: Evidence) {
   claim if trusted(evidence).change_limit is not none { has_course(trusted(evidence)) }
 
   if trusted(evidence).change_limit is not none { envelope.widened_gaps_are_within_reach(evidence) }
@@ -156,7 +156,7 @@ pub proof fn some_history_is_trusted(evidence: Evidence) {
   if judged.change_limit is none {
     timeline.some_history_is_allowed(judged)
   } else {
-    trusted_limit_has_course(evidence)
+    trusted_change_limit_has_course(evidence)
     prove every course: Course {
       if judged.admits(course) { judged.allows(course.during(judged.run_length)) }
     }
@@ -177,7 +177,7 @@ pub proof fn doubts_follow_from_evidence(found: Gaps, evidence: Evidence, allowa
   }
 }
 
-pub proof fn contradicted_limit_is_ignored(evidence: Evidence) {
+pub proof fn contradicted_change_limit_is_ignored(evidence: Evidence) {
   require contradicts_change_limit(evidence)
 
   spec plain = evidence.without_change_limit()
