@@ -4,7 +4,7 @@ part proofs/envelope
 
 import ./change { ChangeLimit, Course }
 import ./reach { Point }
-import ./temperature { Celsius, any_celsius, any_stated }
+import ./temperature { Band, Celsius, any_celsius, any_stated }
 import ./timeline {
   Elapsed, Evidence, Reading, Timeline, end_of, readings_are_in_order, span_is_uniform,
   stays_within,
@@ -47,26 +47,33 @@ pub fn first_too_fast(evidence: Evidence) -> Elapsed? {
   points[index].at
 }
 
-pub fn are_gaps_out_of_reach(timeline: Timeline, evidence: Evidence) -> Bool {
-  proved require timeline.is_of(evidence)
+pub fn are_gaps_out_of_reach(timeline: Timeline, evidence: Evidence, is_too_fast: Bool) -> Bool {
+  proved require timeline.is_of(evidence), is_too_fast == contradicts_change_limit(evidence)
   claim never panics
   claim terminates
   claim result == has_gaps_out_of_reach(evidence)
 
   limit = evidence.change_limit else return false
-  if first_too_fast(evidence) is not none { return false }
-  var points = second_points(timeline, evidence)
+  if is_too_fast { return false }
+  var points = second_points(timeline, evidence, proof_only(evidence.missing_limits))
   reach.narrow_forward(edit points, limit) is not none
 }
 
-// Returns a timeline with a span for each second.
-pub fn narrowed(timeline: Timeline, evidence: Evidence, limit: ChangeLimit) -> Timeline {
-  proved require timeline.is_of(evidence), evidence.change_limit == limit, has_course(evidence)
+// Returns a timeline with a span for each second. The gaps keep to the band that they have in
+// `timeline`, which may have been widened. `gap_band` only names it for the claims.
+pub fn narrowed(
+  timeline: Timeline,
+  evidence: Evidence,
+  limit: ChangeLimit,
+  gap_band: ProofOnly<Band>,
+) -> Timeline {
+  proved require any_stated.contains(gap_band), timeline.is_of(evidence.assuming(gap_band))
+  proved require evidence.change_limit == limit, has_course(evidence.assuming(gap_band))
   claim never panics
   claim terminates
-  claim holds_every_course(result, evidence)
+  claim holds_every_course(result, evidence.assuming(gap_band))
 
-  var points = second_points(timeline, evidence)
+  var points = second_points(timeline, evidence, gap_band)
   if reach.narrow_forward(edit points, limit) is not none { panic("some history fits") }
   reach.narrow_backward(edit points, limit)
   timeline.by_second(second => points[second + 1].band)
@@ -108,27 +115,27 @@ fn point_of(evidence: Evidence, reading: Reading) -> Point {
 
 // Returns a point for each second of the run, with one before them and one after. Those two hold
 // the readings that count from outside the run, if there are any.
-fn second_points(timeline: Timeline, evidence: Evidence) -> List<Point> {
-  proved require timeline.is_of(evidence)
+fn second_points(timeline: Timeline, evidence: Evidence, gap_band: ProofOnly<Band>) -> List<Point> {
+  proved require any_stated.contains(gap_band), timeline.is_of(evidence.assuming(gap_band))
   claim never panics
   claim terminates
   claim are_by_second(result, timeline.length), reach.are_in_order(result)
   claim every course: Course {
     reach.goes_through(course, result)
-      == (evidence.agrees_with(course) and evidence.gaps_admit(course))
+      == (evidence.agrees_with(course) and evidence.assuming(gap_band).gaps_admit(course))
   }
 
-  var points = gap_points(timeline, evidence)
+  var points = gap_points(timeline, proof_only(evidence.assuming(gap_band)))
   spec gaps = points
   counted = reading_points(evidence)
   for point in counted { points[point.at.clamp(-1, timeline.length) + 1] = point }
 
-  proof placing_loses_nothing(evidence, points, gaps, counted)
+  proof placing_loses_nothing(evidence.assuming(gap_band), points, gaps, counted)
   points
 }
 
 // The same points, with only what's assumed of the gaps.
-fn gap_points(timeline: Timeline, evidence: Evidence) -> List<Point> {
+fn gap_points(timeline: Timeline, evidence: ProofOnly<Evidence>) -> List<Point> {
   proved require timeline.is_of(evidence)
   claim never panics
   claim terminates

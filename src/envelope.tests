@@ -1,5 +1,5 @@
 import ./probe { Probe }
-import ./temperature { Band, Celsius, Stated }
+import ./temperature { Celsius, Stated }
 
 // It rises by up to 1 °C a second, and falls by up to 0.5.
 const brisk = ChangeLimit { rise: 60, fall: 30 }
@@ -17,7 +17,7 @@ fn evidence_of(readings: [(Elapsed, Stated)], interval: timeline.Length = 9999) 
 }
 
 fn bands_of(evidence: Evidence) -> List<(Celsius, Celsius)> {
-  narrowed(Timeline.of(evidence), evidence, brisk).spans
+  narrowed(Timeline.of(evidence), evidence, brisk, proof_only(evidence.missing_limits)).spans
     .map(span => (span.band.low, span.band.high))
 }
 
@@ -50,7 +50,7 @@ test "only the readings that count can be too fast" {
 
 fn is_out_of_reach(readings: [(Elapsed, Stated)]) -> Bool {
   evidence = evidence_of(readings, interval: 2)
-  are_gaps_out_of_reach(Timeline.of(evidence), evidence)
+  are_gaps_out_of_reach(Timeline.of(evidence), evidence, first_too_fast(evidence) is not none)
 }
 
 test "a gap is out of reach only if the readings themselves aren't" {

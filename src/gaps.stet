@@ -84,8 +84,8 @@ pub spec fn Gaps.describe(self, evidence: Evidence) -> Bool {
     and @are_missing_limits_contradicted == contradicts_missing_limits(evidence)
 }
 
-pub fn measure(timeline: Timeline, evidence: Evidence) -> Gaps {
-  proved require timeline.is_of(evidence)
+pub fn measure(timeline: Timeline, evidence: Evidence, is_too_fast: Bool) -> Gaps {
+  proved require timeline.is_of(evidence), is_too_fast == contradicts_change_limit(evidence)
   claim never panics
   claim terminates
   claim result.describe(evidence)
@@ -105,7 +105,7 @@ pub fn measure(timeline: Timeline, evidence: Evidence) -> Gaps {
     are_missing_limits_contradicted: seconds > 0
       and (timeline.spans.any(span => not span.band.overlaps(evidence.missing_limits))
         or has_outlier_beyond_edge(timeline, evidence)
-        or envelope.are_gaps_out_of_reach(timeline, evidence)),
+        or envelope.are_gaps_out_of_reach(timeline, evidence, is_too_fast)),
   }
 }
 

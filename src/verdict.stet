@@ -7,7 +7,7 @@ import ./envelope { contradicts_change_limit, has_gaps_out_of_reach }
 import ./excursions { Excursions, SecondsRange, cold_seconds, warm_seconds }
 import ./gaps { Allowance, Doubt, Gaps, has_gap, leaves_missing_limits, missing_seconds, trusted }
 import ./mkt
-import ./temperature { Band, Celsius, any_stated }
+import ./temperature { Band, Celsius }
 import ./timeline { Elapsed, Evidence, Seconds, Timeline, spans_hold_every_history }
 
 pub type Verdict = passed | retest | failed
@@ -43,19 +43,18 @@ pub fn assess(evidence: Evidence, criteria: Criteria) -> Assessment {
   claim result.follows_from(evidence, criteria)
 
   var timeline = Timeline.of(evidence)
-  measured = gaps.measure(timeline, evidence)
+  too_fast_at = envelope.first_too_fast(evidence)
+  is_too_fast = too_fast_at is not none
+  measured = gaps.measure(timeline, evidence, is_too_fast)
+
+  // Without missing limits that can be trusted, the gaps may have had any temperature.
   if measured.is_whole_run or measured.are_missing_limits_contradicted { timeline.widen_gaps() }
 
-  too_fast_at = envelope.first_too_fast(evidence)
-  if evidence.change_limit is some(limit) and too_fast_at is none and not measured.is_whole_run {
+  // The change limit is used unless the readings contradict it, or cover none of the run.
+  if evidence.change_limit is some(limit) and not is_too_fast and not measured.is_whole_run {
     proof gaps.trusted_change_limit_has_course(evidence)
-    missing_limits = if measured.are_missing_limits_contradicted {
-      any_stated
-    } else {
-      evidence.missing_limits
-    }
-
-    timeline = envelope.narrowed(timeline, Evidence { ..evidence, missing_limits }, limit)
+    timeline =
+      envelope.narrowed(timeline, evidence, limit, proof_only(trusted(evidence).missing_limits))
   }
 
   Assessment {
