@@ -5,7 +5,7 @@ import ./change { ChangeLimit }
 import ./gaps { Allowance, missing_seconds }
 import ./mkt
 import ./probe { Correction, Probe, Rounding, Tolerance }
-import ./temperature { Band, Degrees, Stated }
+import ./temperature { Band, Degrees, Stated, short_text }
 import ./timeline { Elapsed, Evidence, Length, Reading, Seconds }
 import ./verdict { Assessment, Criteria }
 
@@ -153,8 +153,8 @@ pub fn Plan.evidence(self, planned: PlannedProbe, take readings: List<Reading>) 
   }
 
   if readings.first_where(each => not probe.can_correct(each.shown)) is some(reading) {
-    shown = reading.shown.text().without_trailing_zeros()
-    corrected = probe.corrected(reading.shown).text().without_trailing_zeros()
+    shown = short_text(reading.shown)
+    corrected = short_text(probe.corrected(reading.shown))
     fail Invalid {
       message: "the probe {json.quote(planned.name)} reads {shown} at {@time_at(reading.at)}, "
         + "which is corrected to {corrected}, but must be from -200 to 1000",
@@ -176,9 +176,9 @@ pub fn Plan.check_readable(self, planned: PlannedProbe, at: Elapsed, shown: Degr
   claim succeeds == planned.can_read(shown)
 
   if planned.readable_celsius is some(range) and not range.band().has(shown) {
-    reading = shown.text().without_trailing_zeros()
-    low = range.low.text().without_trailing_zeros()
-    high = range.high.text().without_trailing_zeros()
+    reading = short_text(shown)
+    low = short_text(range.low)
+    high = short_text(range.high)
     fail Invalid {
       message: "the probe {json.quote(planned.name)} reads {reading} at {@time_at(at)}, "
         + "but its readable_celsius is {low} to {high}",

@@ -2,6 +2,7 @@
 import json
 import ./logs { ParsedLog, any_has }
 import ./plan { Invalid, Plan }
+import ./temperature { short_text }
 import ./timeline { Reading }
 
 // Whether the logs give this probe one reading at each time.
@@ -70,9 +71,8 @@ fn all_readings(logs: [ParsedLog], name: Str) -> List<Reading> {
 }
 
 fn conflict(plan: Plan, name: Str, first: Reading, second: Reading) -> Invalid {
-  instant = plan.time_at(first.at)
-  shown = [first, second].map(reading => reading.shown.text().without_trailing_zeros())
   Invalid {
-    message: "the probe {json.quote(name)} reads both {shown[0]} and {shown[1]} at {instant}",
+    message: "the probe {json.quote(name)} reads both {short_text(first.shown)} and "
+      + "{short_text(second.shown)} at {plan.time_at(first.at)}",
   }
 }

@@ -7,7 +7,7 @@ import ./gaps { Allowance, Doubt }
 import ./plan { Plan, PlannedProbe }
 import ./probe { Correction }
 import ./run { Outcome }
-import ./temperature { Band }
+import ./temperature { Band, short_text }
 import ./verdict { Assessment, Criteria, Verdict }
 
 table word(verdict: Verdict) -> Str {
@@ -50,7 +50,7 @@ spec fn are_sections(sections: [Text], plan: Plan, outcome: Outcome) -> Bool {
 }
 
 fn heading(plan: Plan) -> Text {
-  constant = plan.mkt_constant_kelvin.text().without_trailing_zeros()
+  constant = short_text(plan.mkt_constant_kelvin)
   "Run from {plan.start} to {plan.end}, {plan.run_length()} s, MKT constant {constant} K\n\n"
 }
 
@@ -103,26 +103,22 @@ fn probe_section(plan: Plan, probe: PlannedProbe, found: Assessment) -> Text {
 }
 
 fn change_row(plan: Plan, limit: ChangeLimit, found: Assessment) -> List<Text> {
-  rise = limit.rise.text().without_trailing_zeros()
-  fall = limit.fall.text().without_trailing_zeros()
   [
     "Change per minute",
     if found.too_fast_at is some(at) { "too fast at {plan.time_at(at)}" } else { "none too fast" },
-    "allowed rise {rise}, fall {fall} °C",
+    "allowed rise {short_text(limit.rise)}, fall {short_text(limit.fall)} °C",
     word(found.change_verdict()),
   ]
 }
 
 fn signed_text(correction: Correction) -> Text {
   sign = if correction < 0 { "-" } else { "+" }
-  "{sign}{correction.abs().text().without_trailing_zeros()}"
+  "{sign}{short_text(correction.abs())}"
 }
 
 fn seconds_text(seconds: SecondsRange) -> Text { "{seconds.least} to {seconds.most} s" }
 
-fn limits_text(limits: Band) -> Text {
-  "{limits.low.text().without_trailing_zeros()} to {limits.high.text().without_trailing_zeros()} °C"
-}
+fn limits_text(limits: Band) -> Text { "{short_text(limits.low)} to {short_text(limits.high)} °C" }
 
 fn allowance_text(allowance: Allowance) -> Text {
   total = "allowed {allowance.max_seconds} s"

@@ -2,6 +2,9 @@
 
 pub type Degrees = Decimal(6)
 
+// Writes a number as a person would, such as 4.5 and not 4.500000.
+pub fn short_text(degrees: Degrees) -> Text { degrees.text().without_trailing_zeros() }
+
 // A temperature that a log or a plan may give. It reaches from below liquid nitrogen to far above
 // any cabinet, and leaves out the -999 and 9999 that loggers write for a broken probe.
 pub type Stated = Degrees where -200 <= it <= 1000
