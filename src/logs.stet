@@ -6,6 +6,7 @@ import json
 import time
 import ./log_format
 import ./plan { Instant, Invalid, Plan, time_column }
+import ./screening
 import ./temperature { Degrees, Stated }
 import ./timeline { Elapsed, Reading }
 
@@ -174,9 +175,8 @@ fn ParsedLog.add_row(
 
     if index == time_index or cell.is_blank() { continue }
 
-    shown =
-      parse_celsius(cell.trim()) else fail bad_temperature(plan, rows, index, plan.elapsed(instant))
-    added = Reading { at: plan.elapsed(instant), shown }
+    at = plan.elapsed(instant)
+    added = Reading { at, shown: parse_celsius(plan, rows, index, at) }
     prove log_format.cell_shows(header, row, index, rows.names[index], added)
     @by_probe[rows.names[index]].push(added)
   }
@@ -186,18 +186,18 @@ fn parse_instant(text: Str) -> Instant? {
   Instant.of(time.Timestamp.parse(text) catch _ { return none })
 }
 
-fn parse_celsius(text: Str) -> Stated? { Stated.of(try Degrees.read(text)) }
-
-fn bad_temperature(plan: Plan, rows: csv.Reader, index: Size, at: Elapsed) -> Invalid {
+fn parse_celsius(plan: Plan, rows: csv.Reader, index: Size, at: Elapsed) -> Stated {
   require index < rows.names.size, index < rows.row.size
 
-  // A code such as -999 is refused like any other that's outside its probe's readable range.
-  if Degrees.read(rows.row[index].trim()) is some(shown)
-      and plan.probes.first_where(each => each.name == rows.names[index]) is some(probe) {
-    plan.check_readable(probe, at, shown) catch invalid { return invalid }
-  }
+  expected = "empty, or a temperature from -200 to 1000 with at most 6 decimal places"
+  number = Degrees.read(rows.row[index].trim()) else fail bad_cell(rows, index, expected)
+  if Stated.of(number) is some(shown) { return shown }
 
-  bad_cell(rows, index, "empty, or a temperature from -200 to 1000 with at most 6 decimal places")
+  // A code such as -999 can't be kept for screening. It's outside every readable range, so a probe
+  // that has one refuses it in the same words as any other code.
+  name = rows.names[index]
+  range = plan.readable_range(name) else fail bad_cell(rows, index, expected)
+  fail screening.unreadable(plan, name, range, at, number)
 }
 
 fn bad_cell(rows: csv.Reader, index: Size, expected: Str) -> Invalid {

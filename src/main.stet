@@ -13,6 +13,7 @@ import ./plan { Plan, PlannedProbe }
 import ./pool
 import ./report
 import ./run
+import ./screening
 import ./timeline { Evidence, Reading }
 import ./verdict { Verdict }
 
@@ -89,6 +90,7 @@ spec fn is_evidence_for(run_plan: Plan, probes: [Evidence]) -> Bool {
 fn evidence_of(run_plan: Plan, probe: PlannedProbe, gathered: [ParsedLog]) -> Evidence {
   readings = pool.readings(gathered, run_plan, probe.name)
   overlaps.check(gathered, probe.name)
+  screening.check(run_plan, probe, readings)
   run_plan.evidence(probe, readings)
 }
 

@@ -1,11 +1,12 @@
-// Reads the engineers' plan: when the run was, what passes, and what each probe can tell.
+// Reads the engineers' plan: when the run was, what passes, and what each probe can tell. It hands
+// those settings to the code that judges by them, as Criteria and as each probe's Evidence.
 import json { Json }
 import time
 import ./change { ChangeLimit }
 import ./gaps { Allowance, missing_seconds }
 import ./mkt
 import ./probe { Correction, Probe, Rounding, Tolerance }
-import ./temperature { Band, Degrees, Stated, short_text }
+import ./temperature { Band, Degrees, Stated }
 import ./timeline { Elapsed, Evidence, Length, Reading, Seconds }
 import ./verdict { Assessment, Criteria }
 
@@ -36,6 +37,8 @@ pub data Plan {
 
 pub data Limits { low: Stated, high: Stated } where low <= high, "low must not be above high"
 
+pub fn Limits.band(self) -> Band { Band { low: @low, high: @high } }
+
 pub data Missing { celsius: Limits, max_seconds: Seconds? = none, max_gap_seconds: Seconds? = none }
 
 pub data PlannedProbe {
@@ -50,6 +53,15 @@ pub data PlannedProbe {
 }
 
 pub fn PlannedProbe.correction(self) -> Correction { @correction_celsius else 0 }
+
+pub fn PlannedProbe.probe(self) -> Probe {
+  Probe {
+    accuracy: @accuracy_celsius,
+    resolution: @resolution_celsius,
+    rounding: @rounding,
+    correction: @correction(),
+  }
+}
 
 pub spec fn PlannedProbe.can_read(self, shown: Degrees) -> Bool {
   if @readable_celsius is some(range) { range.low <= shown <= range.high } else { true }
@@ -104,6 +116,11 @@ pub fn Plan.time_at(self, elapsed: Elapsed) -> time.Timestamp {
 
 pub fn Plan.run_length(self) -> Length { @elapsed(@end) }
 
+pub fn Plan.readable_range(self, probe_name: Str) -> Limits? {
+  probe = try @probes.first_where(each => each.name == probe_name)
+  probe.readable_celsius
+}
+
 pub fn Plan.criteria(self) -> Criteria {
   Criteria {
     constant: @mkt_constant_kelvin,
@@ -132,61 +149,21 @@ pub spec fn Plan.is_setup_of(self, planned: PlannedProbe, evidence: Evidence) ->
 
 spec fn Limits.are(self, band: Band) -> Bool { band.low == @low and band.high == @high }
 
+// The readings have been through `pool.readings` and `screening.check`.
 pub fn Plan.evidence(self, planned: PlannedProbe, take readings: List<Reading>) -> Evidence {
   proved require every i in 1..readings.size { readings[i - 1].at < readings[i].at }
-  claim succeeds == every reading in readings {
-    planned.can_read(reading.shown)
-      and -200 <= reading.shown + (planned.correction_celsius else 0) <= 1000
-  }
-
-  claim if succeeds {
-    @is_setup_of(planned, result) and result.readings == readings
-  }
-
-  for reading in readings { @check_readable(planned, reading.at, reading.shown) }
-
-  probe = Probe {
-    accuracy: planned.accuracy_celsius,
-    resolution: planned.resolution_celsius,
-    rounding: planned.rounding,
-    correction: planned.correction(),
-  }
-
-  if readings.first_where(each => not probe.can_correct(each.shown)) is some(reading) {
-    shown = short_text(reading.shown)
-    corrected = short_text(probe.corrected(reading.shown))
-    fail Invalid {
-      message: "the probe {json.quote(planned.name)} reads {shown} at {@time_at(reading.at)}, "
-        + "which is corrected to {corrected}, but must be from -200 to 1000",
-    }
-  }
+  proved require every reading in readings { planned.probe().can_correct(reading.shown) }
+  claim @is_setup_of(planned, result) and result.readings == readings
 
   Evidence {
     run_length: @run_length(),
-    probe,
+    probe: planned.probe(),
     interval: planned.interval_seconds,
     missing_limits: @missing.celsius.band(),
     readings,
     change_limit: planned.max_celsius_per_minute,
   }
 }
-
-// A reading that its probe can't have made is likely an error code.
-pub fn Plan.check_readable(self, planned: PlannedProbe, at: Elapsed, shown: Degrees) fails Invalid {
-  claim succeeds == planned.can_read(shown)
-
-  if planned.readable_celsius is some(range) and not range.band().has(shown) {
-    reading = short_text(shown)
-    low = short_text(range.low)
-    high = short_text(range.high)
-    fail Invalid {
-      message: "the probe {json.quote(planned.name)} reads {reading} at {@time_at(at)}, "
-        + "but its readable_celsius is {low} to {high}",
-    }
-  }
-}
-
-fn Limits.band(self) -> Band { Band { low: @low, high: @high } }
 
 // A probe never passes with more than a tenth of its run missing, unless the plan gives a number
 // that allows it.

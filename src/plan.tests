@@ -130,16 +130,6 @@ test "a correction that makes no sense is refused by name" {
     .starts_with(`"probes[1].correction_celsius": `)
 }
 
-test "a reading has to be from -200 to 1000 once it's corrected, even outside the run" {
-  at: Elapsed = each(-86_400, 0, 86_400)
-  (correction, edge, beyond): (Str, Stated, Stated) =
-    each(("25", 975, 975.000001), ("-0.4", -199.6, -199.600001))
-  plan = parse(door_with("correction_celsius", correction))
-  expect plan.evidence(plan.probes[1], [Reading { at, shown: edge }]).readings.size == 1
-  expect plan.evidence(plan.probes[1], [Reading { at, shown: beyond }]) fails Invalid { .. }
-  expect plan.evidence(plan.probes[0], [Reading { at, shown: beyond }]).readings.size == 1
-}
-
 test "a readable range that makes no sense is refused by name" {
   range = each(
     `{ "low": 60, "high": -40 }`,

@@ -28,6 +28,20 @@ test "a code that's beyond any temperature is refused with its time too" with sc
   expect trial.run() == refusal("log0: {unreadable(code, "08:20")}")
 }
 
+test "a cell is refused by its line if it's no number, or if its own probe has no range"
+    with scenarios {
+  (cells, column, cell) = each(("ERR,5", "top", "ERR"), ("5,-999", "door", "-999"))
+  trial = Trial {
+    logs: [log("top,door", ["08:20 {cells}"])],
+    probes: [top, Probe { name: "door" }],
+  }
+
+  expect trial.run() == refusal(
+    "log0: line 2, column \"{column}\": \"{cell}\" must be empty, or a temperature from -200 to 1000"
+      + " with at most 6 decimal places"
+  )
+}
+
 test "a readable range includes its ends, and holds as logged, even outside the run"
     with scenarios {
   time = each("07:00", "08:20", "10:00")
