@@ -88,22 +88,24 @@ fn has_distinct_names(probes: [PlannedProbe]) -> Bool {
   Set.of(probes.map(probe => probe.name)).size == probes.size
 }
 
-const constant_rule: LogLine =
-  "must be 1000 to 50000 (83.144 kJ/mol is 10000), and must have at most 6 digits after the point"
-
-const interval_rule: LogLine = "must be 1 to 7200, in whole seconds with no point or exponent"
-
 // A misspelled name is refused, since skipping it could drop a limit.
 pub fn parse(source: [u8]) -> Plan {
   json.decode_strict<Plan>(source) catch e {
-    if e.cause != :invalid { fail e }
+    if e.cause == :invalid and whole_rule(e.path.split('.').list()) is some(reason) {
+      fail json.Error { ..e, reason }
+    }
 
-    // A message on the type wouldn't reach 83.14462618 or 1.2e6, which are refused for their digits
-    // first.
-    if e.path == "mkt_constant_kelvin" { fail json.Error { ..e, reason: constant_rule } }
-    if e.path.ends_with(".interval_seconds") { fail json.Error { ..e, reason: interval_rule } }
     fail e
   }
+}
+
+// These fields give their whole rule for any value that's refused. A message on the type wouldn't
+// reach 83.14462618 or 1.2e6, which are refused for their digits first.
+table whole_rule(path: [Str]) -> LogLine? {
+  ["mkt_constant_kelvin"]     =>
+    "must be 1000 to 50000 (83.144 kJ/mol is 10000), and must have at most 6 digits after the point"
+  [_, .., "interval_seconds"] => "must be 1 to 7200, in whole seconds with no point or exponent"
+  else                        => none
 }
 
 pub fn Plan.elapsed(self, instant: Instant) -> Elapsed {
