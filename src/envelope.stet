@@ -4,7 +4,7 @@ part proofs/envelope
 
 import ./change { ChangeLimit, Course }
 import ./reach { Point }
-import ./temperature { Band, Celsius, any_celsius, any_stated }
+import ./temperature { Celsius, any_celsius, any_stated }
 import ./timeline {
   Elapsed, Evidence, Reading, Timeline, end_of, readings_are_in_order, span_is_uniform,
   stays_within,
@@ -55,25 +55,24 @@ pub fn are_gaps_out_of_reach(timeline: Timeline, evidence: Evidence, is_too_fast
 
   limit = evidence.change_limit else return false
   if is_too_fast { return false }
-  var points = second_points(timeline, evidence, proof_only(evidence.missing_limits))
+  var points = second_points(timeline, evidence)
   reach.narrow_forward(edit points, limit) is not none
 }
 
-// Returns a timeline with a span for each second. The gaps keep to the band that they have in
-// `timeline`, which may have been widened. `gap_band` only names it for the claims.
-pub fn narrowed(
-  timeline: Timeline,
-  evidence: Evidence,
-  limit: ChangeLimit,
-  gap_band: ProofOnly<Band>,
-) -> Timeline {
-  proved require any_stated.contains(gap_band), timeline.is_of(evidence.assuming(gap_band))
-  proved require evidence.change_limit == limit, has_course(evidence.assuming(gap_band))
+// The evidence with the timeline's missing limits, which may have been widened.
+pub spec fn with_gaps_of(timeline: Timeline, evidence: Evidence) -> Evidence {
+  evidence.assuming(timeline.missing_limits)
+}
+
+// Returns a timeline with a span for each second.
+pub fn narrowed(timeline: Timeline, evidence: Evidence, limit: ChangeLimit) -> Timeline {
+  proved require timeline.is_of(with_gaps_of(timeline, evidence))
+  proved require evidence.change_limit == limit, has_course(with_gaps_of(timeline, evidence))
   claim never panics
   claim terminates
-  claim holds_every_course(result, evidence.assuming(gap_band))
+  claim holds_every_course(result, with_gaps_of(timeline, evidence))
 
-  var points = second_points(timeline, evidence, gap_band)
+  var points = second_points(timeline, evidence)
   if reach.narrow_forward(edit points, limit) is not none { panic("some history fits") }
   reach.narrow_backward(edit points, limit)
   timeline.by_second(second => points[second + 1].band)
@@ -115,43 +114,44 @@ fn point_of(evidence: Evidence, reading: Reading) -> Point {
 
 // Returns a point for each second of the run, with one before them and one after. Those two hold
 // the readings that count from outside the run, if there are any.
-fn second_points(timeline: Timeline, evidence: Evidence, gap_band: ProofOnly<Band>) -> List<Point> {
-  proved require any_stated.contains(gap_band), timeline.is_of(evidence.assuming(gap_band))
+fn second_points(timeline: Timeline, evidence: Evidence) -> List<Point> {
+  proved require timeline.is_of(with_gaps_of(timeline, evidence))
   claim never panics
   claim terminates
   claim are_by_second(result, timeline.length), reach.are_in_order(result)
   claim every course: Course {
     reach.goes_through(course, result)
-      == (evidence.agrees_with(course) and evidence.assuming(gap_band).gaps_admit(course))
+      == (evidence.agrees_with(course) and with_gaps_of(timeline, evidence).gaps_admit(course))
   }
 
-  var points = gap_points(timeline, proof_only(evidence.assuming(gap_band)))
+  var points = gap_points(timeline, evidence)
   spec gaps = points
   counted = reading_points(evidence)
   for point in counted { points[point.at.clamp(-1, timeline.length) + 1] = point }
 
-  proof placing_loses_nothing(evidence.assuming(gap_band), points, gaps, counted)
+  proof placing_loses_nothing(with_gaps_of(timeline, evidence), points, gaps, counted)
   points
 }
 
 // The same points, with only what's assumed of the gaps.
-fn gap_points(timeline: Timeline, evidence: ProofOnly<Evidence>) -> List<Point> {
-  proved require timeline.is_of(evidence)
+fn gap_points(timeline: Timeline, evidence: Evidence) -> List<Point> {
+  proved require timeline.is_of(with_gaps_of(timeline, evidence))
   claim never panics
   claim terminates
-  claim have_gaps_before(result, evidence, evidence.run_length)
+  claim have_gaps_before(result, with_gaps_of(timeline, evidence), evidence.run_length)
 
+  spec judged = with_gaps_of(timeline, evidence)
   var points =
     List.filled_by(timeline.length + 2, index => Point { at: index - 1, band: any_celsius })
   for index, span in timeline.spans {
-    invariant have_gaps_before(points, evidence, end_of(timeline.spans, index))
+    invariant have_gaps_before(points, judged, end_of(timeline.spans, index))
 
-    proof span_is_uniform(evidence, span)
+    proof span_is_uniform(judged, span)
     if not span.is_missing { continue }
     for second in span.from..span.to {
-      invariant have_gaps_before(points, evidence, second)
+      invariant have_gaps_before(points, judged, second)
 
-      points[second + 1].band = span.band
+      points[second + 1].band = timeline.missing_limits
     }
   }
 

@@ -1,5 +1,5 @@
 import ./probe { Probe }
-import ./temperature { Celsius, Stated }
+import ./temperature { Band, Celsius, Stated }
 
 // It rises by up to 1 °C a second, and falls by up to 0.5.
 const brisk = ChangeLimit { rise: 60, fall: 30 }
@@ -17,7 +17,7 @@ fn evidence_of(readings: [(Elapsed, Stated)], interval: timeline.Length = 9999) 
 }
 
 fn bands_of(evidence: Evidence) -> List<(Celsius, Celsius)> {
-  narrowed(Timeline.of(evidence), evidence, brisk, proof_only(evidence.missing_limits)).spans
+  narrowed(Timeline.of(evidence), evidence, brisk).spans
     .map(span => (span.band.low, span.band.high))
 }
 

@@ -119,7 +119,12 @@ pub spec fn are_gaps_whole(spans: [Span]) -> Bool {
   }
 }
 
-pub type Timeline { pub readonly length: Length, pub readonly spans: List<Span> }
+pub type Timeline {
+  pub readonly length: Length,
+  pub readonly spans: List<Span>,
+  pub readonly missing_limits: Band,  // The evidence's own, until the gaps are widened.
+}
+  claim any_stated.contains(@missing_limits)
   claim tiles(@spans, @length)
   claim @spans.sum(span => span.seconds()) == @length
 
@@ -147,6 +152,7 @@ pub spec fn Evidence.supports(self, span: Span) -> Bool {
 // Whether these are the evidence's spans, before any limit on change is applied to them.
 pub spec fn Timeline.is_of(self, evidence: Evidence) -> Bool {
   @length == evidence.run_length
+    and @missing_limits == evidence.missing_limits
     and are_gaps_whole(@spans)
     and every span in @spans { evidence.supports(span) }
 }
@@ -181,7 +187,7 @@ pub fn Timeline.of(evidence: Evidence) -> Timeline {
   }
 
   if done < length { spans.push(evidence.gap(done, length)) }
-  Timeline { length, spans }
+  Timeline { length, spans, missing_limits: evidence.missing_limits }
 }
 
 // Lets the missing seconds have any temperature.
@@ -192,6 +198,7 @@ pub fn Timeline.widen_gaps(edit self) {
     if (old self).is_of(evidence) { @is_of(evidence.assuming(any_stated)) }
   }
 
+  @missing_limits = any_stated
   for edit span in @spans {
     if span.is_missing { span.band = any_stated }
   }
@@ -218,7 +225,7 @@ pub fn Timeline.by_second(self, band_at: pure fn(Seconds) -> Band) -> Timeline {
     }
   }
 
-  Timeline { length: @length, spans }
+  Timeline { length: @length, spans, missing_limits: @missing_limits }
 }
 
 fn Evidence.gap(self, from: Seconds, to: Seconds) -> Span {

@@ -53,8 +53,7 @@ pub fn assess(evidence: Evidence, criteria: Criteria) -> Assessment {
   // The change limit is used unless the readings contradict it, or cover none of the run.
   if evidence.change_limit is some(limit) and not is_too_fast and not measured.is_whole_run {
     proof gaps.trusted_change_limit_has_course(evidence)
-    timeline =
-      envelope.narrowed(timeline, evidence, limit, proof_only(trusted(evidence).missing_limits))
+    timeline = envelope.narrowed(timeline, evidence, limit)
   }
 
   Assessment {
