@@ -1,25 +1,15 @@
 #!/usr/bin/env python3
-"""Compares the built program with a slow model, on random plans and logs.
-
-The model goes second by second, and takes its exponentials and logarithms from Python's decimal
-module, at 50 digits.
-"""
-import functools
-import itertools
-import json
-import os
+"""Compares the built program with the slow model in model.py, on random plans and logs."""
 import random
 import re
-import subprocess
 from collections import Counter
-from datetime import datetime, timedelta, timezone
-from decimal import ROUND_CEILING, Decimal, getcontext
+from decimal import Decimal
 
-getcontext().prec = 50
-KELVIN = Decimal("273.15")
+from harness import run, timestamp, write_log
+from model import clashes, correction_of, exact, is_in_range, is_readable, mkt, model_probe
+
 MODEL_ERROR = Decimal("1e-40")
 MOST_SLACK = Decimal("0.00001")
-START = datetime(2027, 1, 4, tzinfo=timezone.utc)
 EXIT_CODES = {"PASS": 0, "FAIL": 1, "RETEST": 3}
 DOUBTS = [
     "No reading covers any of the run.",
@@ -41,95 +31,6 @@ readable_cases = Counter()
 overlap_cases = Counter()
 
 
-def timestamp(second, offset_hours=0):
-    zone = timezone(timedelta(hours=offset_hours))
-    return (START + timedelta(seconds=second)).astimezone(zone).isoformat()
-
-
-def exact(number):
-    return Decimal(str(number))
-
-
-@functools.cache
-def weight(celsius, constant):
-    return (-constant / (celsius + KELVIN)).exp()
-
-
-def mkt(history, constant):
-    mean = sum(weight(celsius, constant) for celsius in history) / len(history)
-    return -constant / mean.ln() - KELVIN
-
-
-def correction_of(probe):
-    return exact(probe.get("correction_celsius") or 0)
-
-
-def allowed_at(second, probe, readings):
-    """The lowest and highest true temperature at one second, or None if no reading stands."""
-    latest = max((at for at in readings if at <= second), default=None)
-    if latest is None or second - latest >= probe["interval_seconds"]:
-        return None
-    shown, step = readings[latest], exact(probe["resolution_celsius"])
-    rounding = probe["rounding"]
-    if rounding == "nearest":
-        low, high = shown - step / 2, shown + step / 2
-    elif rounding == "toward_zero" and step and shown % step:
-        low, high = shown - step, shown + step
-    elif rounding == "down" or (rounding == "toward_zero" and shown > 0):
-        low, high = shown, shown + step
-    elif rounding == "up" or shown < 0:
-        low, high = shown - step, shown
-    else:
-        low, high = -step, step
-
-    # That's what the probe sensed, which the certificate corrects.
-    accuracy, correction = exact(probe["accuracy_celsius"]), correction_of(probe)
-    return low + correction - accuracy, high + correction + accuracy
-
-
-def bands_next_to_gaps(logged, probe, readings):
-    """The bands of the last reading before each missing second, and of the first after it."""
-    times = set()
-    for second, band in enumerate(logged):
-        if band is None:
-            times.add(max((at for at in readings if at < second), default=None))
-            times.add(min((at for at in readings if at > second), default=None))
-    return [allowed_at(at, probe, readings) for at in times - {None}]
-
-
-def counted_bands(length, probe, readings):
-    """The time and band of each reading that counts for a limit on change, in order."""
-    first = max((at for at in readings if at <= 0), default=0)
-    last = min((at for at in readings if at >= length), default=length)
-    return [(at, allowed_at(at, probe, readings)) for at in sorted(readings) if first <= at <= last]
-
-
-@functools.cache
-def per_second(rate):
-    return (exact(rate) / 60).quantize(Decimal("0.000001"), ROUND_CEILING)
-
-
-def reachable_at(second, known, limit):
-    """What every known band leaves possible at one second. If nothing, the ends have crossed."""
-    rise, fall = per_second(limit["rise"]), per_second(limit["fall"])
-    lowest, highest = Decimal(-250), Decimal(1050)
-    for at, (low, high) in known:
-        down, up = (fall, rise) if at < second else (rise, fall)
-        lowest = max(lowest, low - down * abs(second - at))
-        highest = min(highest, high + up * abs(second - at))
-    return lowest, highest
-
-
-def first_unreachable(known, limit):
-    """The time of the first known band that can't be reached from those before it, or None."""
-    known = sorted(known)
-    for count, (at, _) in enumerate(known, start=1):
-        low, high = reachable_at(at, known[:count], limit)
-        if low > high:
-            return at
-    return None
-
-
 def worst(verdicts):
     return next(word for word in ("FAIL", "RETEST", "PASS") if word in verdicts)
 
@@ -144,92 +45,93 @@ def limits_text(limits):
     return f"{limits['low']} to {limits['high']} °C"
 
 
-def check_probe(section, plan, length, probe, readings):
-    """Checks every line of a probe's part of the report, and returns its verdict and its doubts."""
-    missing = plan["missing"]
-    gap_low, gap_high = missing["celsius"]["low"], missing["celsius"]["high"]
-    logged = [allowed_at(second, probe, readings) for second in range(length)]
-    counted = [band for band in logged if band] + bands_next_to_gaps(logged, probe, readings)
-    is_contradicted = None in logged and any(a > gap_high or b < gap_low for a, b in counted)
-
-    change_limit = probe.get("max_celsius_per_minute")
-    known = counted_bands(length, probe, readings)
-    gap_seconds = [second for second, band in enumerate(logged) if band is None]
-    too_fast_at = first_unreachable(known, change_limit) if change_limit else None
-    is_limit_used = change_limit and too_fast_at is None and any(logged)
-    if is_limit_used and not is_contradicted:
-        assumed = [(second, (gap_low, gap_high)) for second in gap_seconds]
-        is_contradicted = first_unreachable(known + assumed, change_limit) is not None
-        limit_cases["gaps out of reach" if is_contradicted else "gaps within reach"] += 1
-    elif change_limit:
-        limit_cases["gaps contradicted" if is_limit_used else "not used"] += 1
-
-    if is_contradicted or not any(logged):
-        gap_low, gap_high = -200, 1000
-    bands = [band or (Decimal(gap_low), Decimal(gap_high)) for band in logged]
-    if is_limit_used:
-        known += [(second, bands[second]) for second in gap_seconds]
-        bands = [reachable_at(second, known, change_limit) for second in range(length)]
-    coldest, warmest = zip(*bands)
-    low, high = plan["storage_celsius"]["low"], plan["storage_celsius"]["high"]
-
+def mkt_row(section, plan, model):
+    """Takes the bounds from the report, which have to be just outside the model's."""
+    coldest, warmest = zip(*model.bands)
     least, most = map(Decimal, re.search(r"temperature +(\S+) to (\S+)", section).groups())
     constant = exact(plan["mkt_constant_kelvin"])
     assert -MODEL_ERROR <= mkt(coldest, constant) - least <= MOST_SLACK
     assert -MODEL_ERROR <= most - mkt(warmest, constant) <= MOST_SLACK
-    checks = [[
+    return [
         "Mean kinetic temperature",
         f"{least:.6f} to {most:.6f} °C",
         f"allowed {limits_text(plan['mkt_celsius'])}",
         judge(least, most, **plan["mkt_celsius"]),
-    ]]
+    ]
 
+
+def excursion_rows(plan, model):
+    coldest, warmest = zip(*model.bands)
+    low, high = plan["storage_celsius"]["low"], plan["storage_celsius"]["high"]
     for kind, least, most in [
         ("warm", sum(t > high for t in coldest), sum(t > high for t in warmest)),
         ("cold", sum(t < low for t in warmest), sum(t < low for t in coldest)),
     ]:
         limit = plan[f"max_{kind}_seconds"]
         verdict = judge(least, most, 0, limit)
-        checks.append([f"Too {kind}", f"{least} to {most} s", f"allowed {limit} s", verdict])
+        yield [f"Too {kind}", f"{least} to {most} s", f"allowed {limit} s", verdict]
 
-    gaps = [len(gap) for gap in "".join("x" if band is None else " " for band in logged).split()]
-    total, longest = sum(gaps), max(gaps, default=0)
+
+def missing_row_and_doubts(plan, model):
+    missing, length = plan["missing"], len(model.bands)
+    total, longest = sum(model.gaps), max(model.gaps, default=0)
     max_seconds = length // 10 if missing.get("max_seconds") is None else missing["max_seconds"]
     conditions = [
         total == length,
         total > max_seconds,
         longest > missing.get("max_gap_seconds", length),
-        is_contradicted,
+        model.has_outlier or model.are_gaps_out_of_reach,
     ]
     doubts = [doubt for doubt, holds in zip(DOUBTS, conditions, strict=True) if holds]
     allowed = f"allowed {max_seconds} s"
     if "max_gap_seconds" in missing:
         allowed += f", gap {missing['max_gap_seconds']} s"
     verdict = "RETEST" if doubts else "PASS"
-    checks.append(["Missing", f"{total} s, longest gap {longest} s", allowed, verdict])
+    return ["Missing", f"{total} s, longest gap {longest} s", allowed, verdict], doubts
 
-    if change_limit:
-        rise, fall = exact(change_limit["rise"]), exact(change_limit["fall"])
-        allowed = f"allowed rise {rise:f}, fall {fall:f} °C"
-        if too_fast_at is None:
-            checks.append(["Change per minute", "none too fast", allowed, "PASS"])
-        else:
-            time = timestamp(too_fast_at).replace("+00:00", "Z")
-            checks.append(["Change per minute", f"too fast at {time}", allowed, "RETEST"])
 
-    inside = sum(low <= a and b <= high for a, b in bands)
-    outside = sum(b < low or a > high for a, b in bands)
-    counts = f"{inside} inside, {outside} outside, {length - inside - outside} uncertain"
-    verdict = worst([check[-1] for check in checks])
+def change_row(limit, model):
+    allowed = f"allowed rise {exact(limit['rise']):f}, fall {exact(limit['fall']):f} °C"
+    if model.too_fast_at is None:
+        return ["Change per minute", "none too fast", allowed, "PASS"]
+    time = timestamp(model.too_fast_at).replace("+00:00", "Z")
+    return ["Change per minute", f"too fast at {time}", allowed, "RETEST"]
+
+
+def seconds_line(plan, model):
+    low, high = plan["storage_celsius"]["low"], plan["storage_celsius"]["high"]
+    inside = sum(low <= a and b <= high for a, b in model.bands)
+    outside = sum(b < low or a > high for a, b in model.bands)
+    counts = f"{inside} inside, {outside} outside, {len(model.bands) - inside - outside} uncertain"
+    return f"Seconds against {limits_text(plan['storage_celsius'])}: {counts}"
+
+
+def check_section(section, plan, probe, model):
+    """Checks every line of a probe's part of the report, and returns its verdict and its doubts."""
+    missing_row, doubts = missing_row_and_doubts(plan, model)
+    rows = [mkt_row(section, plan, model), *excursion_rows(plan, model), missing_row]
+    if "max_celsius_per_minute" in probe:
+        rows.append(change_row(probe["max_celsius_per_minute"], model))
+
+    verdict = worst([row[-1] for row in rows])
     correction = correction_of(probe).normalize()
     assert [re.split("  +", line.strip()) for line in section.splitlines()] == [
         [f"Probe {probe['name']}: {verdict}"],
-        *checks,
-        [f"Seconds against {limits_text(plan['storage_celsius'])}: {counts}"],
+        *rows,
+        [seconds_line(plan, model)],
         *([[f"Readings corrected by {correction:+f} °C"]] if correction else []),
         *([doubt] for doubt in doubts),
     ]
     return verdict, doubts
+
+
+def change_limit_case(model):
+    """Which of the four ways of treating a limit on change the probe got."""
+    if not model.is_change_limit_used:
+        return "limit not used"
+    if model.has_outlier:
+        return "gaps contradicted"
+    return "gaps out of reach" if model.are_gaps_out_of_reach else "gaps within reach"
 
 
 def random_plan(rng, length, center):
@@ -274,29 +176,12 @@ def deal_logs(rng, logs):
 
 
 def run_program(rng, plan, tables):
-    with open("plan.json", "w") as file:
-        json.dump(plan, file)
-
+    files = []
     for number, table in enumerate(tables):
         columns = rng.sample(list(table), len(table))
-        with open(f"{number}.csv", "w") as file:
-            print(",".join(columns), file=file)
-            for at in table["time"]:
-                print(",".join(table[name].get(at, "") for name in columns), file=file)
-
-    files = [f"{number}.csv" for number in range(len(tables))]
-    command = [os.environ["PROGRAM"], "plan.json", *files]
-    return subprocess.run(command, capture_output=True, encoding="utf-8")
-
-
-def clashes(tables):
-    """Each two tables that overlap for a probe, and share none of its reading times."""
-    for (i, ours), (j, theirs) in itertools.combinations(enumerate(tables), 2):
-        for name in sorted(ours.keys() & theirs.keys() - {"time"}):
-            pairs = list(itertools.product(ours[name], theirs[name]))
-            overlap = any(a < b for a, b in pairs) and any(b < a for a, b in pairs)
-            if overlap and not any(a == b for a, b in pairs):
-                yield name, i, j
+        rows = ([table[name].get(at, "") for name in columns] for at in table["time"])
+        files.append(write_log(f"{number}.csv", columns, rows))
+    return run(plan, files)
 
 
 def share_readings(tables):
@@ -368,22 +253,12 @@ def add_correction(rng, probe, readings):
     return logged
 
 
-def is_in_range(probe, readings):
-    corrected = [shown + correction_of(probe) for shown in readings.values()]
-    return all(-200 <= celsius <= 1000 for celsius in [*readings.values(), *corrected])
-
-
 def add_readable_range(rng, probe, readings):
     """Gives the probe a range that just holds its readings, or misses one by a millionth."""
     low, high = min(readings.values()), max(readings.values())
     if -200 <= low < high <= 1000:
         below, above = rng.choices([0, Decimal("0.000001")], k=2)
         probe["readable_celsius"] = {"low": float(low + below), "high": float(high - above)}
-
-
-def is_readable(probe, shown):
-    limits = probe.get("readable_celsius")
-    return not limits or exact(limits["low"]) <= shown <= exact(limits["high"])
 
 
 def check_readable_ranges(rng, plan, tables, logs, result):
@@ -460,10 +335,14 @@ def check_result(result, plan, length, logs):
         heading, *sections, ending = result.stdout.split("\n\n")
         times = f"{plan['start']} to {plan['end']}".replace("+00:00", "Z")
         assert heading == f"Run from {times}, {length} s, MKT constant {plan['mkt_constant_kelvin']} K"
+        models = [model_probe(plan, length, probe, logs[probe["name"]]) for probe in plan["probes"]]
         verdicts, doubts = zip(*(
-            check_probe(section, plan, length, probe, logs[probe["name"]])
-            for section, probe in zip(sections, plan["probes"], strict=True)
+            check_section(section, plan, probe, model)
+            for section, probe, model in zip(sections, plan["probes"], models, strict=True)
         ))
+        for probe, model in zip(plan["probes"], models):
+            if "max_celsius_per_minute" in probe:
+                limit_cases[change_limit_case(model)] += 1
         verdict = worst(verdicts)
         assert (ending, result.returncode) == (f"Run: {verdict}\n", EXIT_CODES[verdict])
     except Exception:
