@@ -1,12 +1,18 @@
 #!/usr/bin/env python3
-"""Compares the built program with the slow model in model.py, on random plans and logs."""
+"""Compares the built program with the slow model in model.py, on random plans and logs.
+
+Each check returns the names of the cases that it met. Those are counted, so that the script fails
+if the random runs stop reaching one.
+"""
 import random
 import re
 from collections import Counter
 from decimal import Decimal
 
-from harness import run, timestamp, write_log
+import harness
+from harness import timestamp, write_log
 from model import clashes, correction_of, exact, is_in_range, is_readable, mkt, model_probe
+from random_runs import random_run, thinned, with_missing, with_readable_ranges
 
 MODEL_ERROR = Decimal("1e-40")
 MOST_SLACK = Decimal("0.00001")
@@ -18,17 +24,25 @@ DOUBTS = [
     "A reading is outside the limits for missing readings, so a gap may be too.",
 ]
 
-# How often each way of treating a limit on change has come up.
-limit_cases = Counter()
+SEEDS = range(1000)
 
-# How often a correction has been refused, or has moved a reading that was rounded toward zero.
-correction_cases = Counter()
+# Each extra check runs the program once more. To keep this script under a minute, it gets only a
+# share of the seeds, which is enough for the counts below. Overlaps get the most, since only a run
+# with several logs can have one.
+DEFAULT_ALLOWANCE_SEEDS = SEEDS[::3]
+OVERLAP_SEEDS = SEEDS[::2]
+READABLE_RANGE_SEEDS = SEEDS[1::10]
 
-# How often a probe's readings have all been in its readable range, and how often not.
-readable_cases = Counter()
-
-# How often logs that overlap have been refused.
-overlap_cases = Counter()
+# The fewest times that each case has to come up in a batch of runs.
+COMMON_CASES = {
+    **dict.fromkeys([*EXIT_CODES, *DOUBTS], 50),
+    **dict.fromkeys(["overlaps accepted", "overlaps refused"], 70),
+    **dict.fromkeys(["readable", "unreadable"], 20),
+}
+CHANGE_LIMIT_CASES = dict.fromkeys(
+    ["limit not used", "gaps contradicted", "gaps out of reach", "gaps within reach"], 50
+)
+CORRECTION_CASES = dict.fromkeys(["out of range", "sign changed", "between steps"], 20)
 
 
 def worst(verdicts):
@@ -125,54 +139,60 @@ def check_section(section, plan, probe, model):
     return verdict, doubts
 
 
-def change_limit_case(model):
-    """Which of the four ways of treating a limit on change the probe got."""
+def change_limit_cases(probe, model):
+    if "max_celsius_per_minute" not in probe:
+        return []
     if not model.is_change_limit_used:
-        return "limit not used"
+        return ["limit not used"]
     if model.has_outlier:
-        return "gaps contradicted"
-    return "gaps out of reach" if model.are_gaps_out_of_reach else "gaps within reach"
+        return ["gaps contradicted"]
+    return ["gaps out of reach" if model.are_gaps_out_of_reach else "gaps within reach"]
 
 
-def random_plan(rng, length, center):
-    def limits(reach):
-        return {"low": center - rng.randint(1, reach), "high": center + rng.randint(1, reach)}
-
-    amounts = [name for name in ("max_seconds", "max_gap_seconds") if rng.random() < 0.3]
-    return {
-        "start": timestamp(0),
-        "end": timestamp(length),
-        "mkt_constant_kelvin": rng.choice([1000, 9999.75, 10_000, 30_000, 50_000]),
-        "mkt_celsius": limits(6),
-        "storage_celsius": limits(5),
-        "max_warm_seconds": rng.randint(0, length),
-        "max_cold_seconds": rng.randint(0, length),
-        "missing": {"celsius": limits(8), **{name: rng.randint(0, 30) for name in amounts}},
-        "probes": [
-            {
-                "name": name,
-                "accuracy_celsius": rng.choice([0, 0.25, 0.5]),
-                "resolution_celsius": rng.choice([0, 0.0625, 0.5, 1]),
-                "rounding": rng.choice(["nearest", "down", "up", "toward_zero"]),
-                "interval_seconds": rng.randint(1, 30),
-            }
-            for name in rng.sample("abc", rng.randint(1, 3))
-        ],
-    }
+def correction_cases(probe, readings):
+    """The ways in which a correction could hide the side that a reading was rounded from."""
+    correction, step = correction_of(probe), exact(probe["resolution_celsius"])
+    if probe["rounding"] == "toward_zero" and step:
+        if any(shown * (shown + correction) < 0 for shown in readings.values()):
+            yield "sign changed"
+        if correction % step:
+            yield "between steps"
 
 
-def deal_logs(rng, logs):
-    """Deals the readings out to tables that overlap, with their rows in any order."""
-    tables = [{"time": {}} for _ in range(rng.randint(1, 3))]
-    for name, readings in logs.items():
-        own = rng.sample(tables, rng.randint(1, len(tables)))
-        for table in own:
-            table[name] = {}
-        for at, shown in readings.items():
-            for table in rng.sample(own, rng.randint(1, len(own))):
-                table["time"][at] = timestamp(at, offset_hours=rng.choice([0, 0, 5.5, -8]))
-                table[name][at] = str(shown)
-    return tables
+def check_report(result, run):
+    """Checks every line of a report, and the exit code."""
+    plan = run.plan
+    heading, *sections, ending = result.stdout.split("\n\n")
+    times = f"{plan['start']} to {plan['end']}".replace("+00:00", "Z")
+    constant = plan["mkt_constant_kelvin"]
+    assert heading == f"Run from {times}, {run.length} s, MKT constant {constant} K"
+
+    verdicts, doubts, cases = [], set(), []
+    for section, probe in zip(sections, plan["probes"], strict=True):
+        readings = run.readings[probe["name"]]
+        model = model_probe(plan, run.length, probe, readings)
+        its_verdict, its_doubts = check_section(section, plan, probe, model)
+        verdicts.append(its_verdict)
+        doubts.update(its_doubts)
+        cases += [*change_limit_cases(probe, model), *correction_cases(probe, readings)]
+
+    verdict = worst(verdicts)
+    assert (ending, result.returncode) == (f"Run: {verdict}\n", EXIT_CODES[verdict])
+    return [verdict, *doubts, *cases]
+
+
+def check_result(result, run):
+    """Checks the report, or the refusal if a reading is off the scale."""
+    refused = [p["name"] for p in run.plan["probes"] if not is_in_range(p, run.readings[p["name"]])]
+    try:
+        if not refused:
+            return check_report(result, run)
+        assert (result.returncode, result.stdout) == (2, "")
+        assert any(f'"{name}"' in result.stderr for name in refused)
+        return ["out of range"]
+    except Exception:
+        print(f"{run.plan}\n{result.stdout}{result.stderr}")
+        raise
 
 
 def run_program(rng, plan, tables):
@@ -181,194 +201,88 @@ def run_program(rng, plan, tables):
         columns = rng.sample(list(table), len(table))
         rows = ([table[name].get(at, "") for name in columns] for at in table["time"])
         files.append(write_log(f"{number}.csv", columns, rows))
-    return run(plan, files)
+    return harness.run(plan, files)
 
 
-def share_readings(tables):
-    """Copies readings from one table to another, until no two clash."""
-    while clash := next(clashes(tables), None):
-        name, i, j = clash
-        at = next(iter(tables[i][name]))
-        tables[j]["time"][at] = tables[i]["time"][at]
-        tables[j][name][at] = tables[i][name][at]
+def check_default_allowance(rng, run):
+    """Checks a run whose plan gives no limit on missing time, by leaving it out or by null."""
+    run = with_missing(run, rng.choice([{}, {"max_seconds": None}]))
+    check_result(run_program(rng, run.plan, run.tables), run)
 
 
-def check_overlaps(rng, plan, tables):
-    """Drops most of the readings, so that the tables may overlap and share none."""
-    tables = [
-        {name: {at: cell for at, cell in cells.items() if name == "time" or rng.random() < 0.2}
-         for name, cells in table.items()}
-        for table in tables
-    ]
-    result, found = run_program(rng, plan, tables), list(clashes(tables))
-    if found:
-        assert (result.returncode, result.stdout) == (2, "")
-        assert any(
-            all(word in result.stderr for word in (f'"{name}"', f"{i}.csv", f"{j}.csv"))
-            for name, i, j in found
-        )
-    else:
+def check_overlaps(rng, run):
+    """Checks that thinned logs are refused just when two of them overlap and share no reading."""
+    tables = thinned(rng, run.tables)
+    result, found = run_program(rng, run.plan, tables), list(clashes(tables))
+    if not found:
         assert result.returncode in EXIT_CODES.values()
-    overlap_cases["refused" if found else "accepted"] += 1
+        return ["overlaps accepted"]
 
-
-def add_change_limit(rng, plan, length, probe, readings):
-    """Gives the probe a limit, and returns readings that drift about as fast as that allows."""
-    rise, fall = rng.choices([0.000001, 0.5, 2, 6, 10.000001, 100], k=2)
-    probe["max_celsius_per_minute"] = {"rise": rise, "fall": fall}
-    gap_limits = plan["missing"]["celsius"]
-    times = sorted(rng.sample(list(readings), rng.randint(0, len(readings))))
-    level = rng.uniform(gap_limits["low"] - 2, gap_limits["high"] + 2)
-    pace = rng.choice([0, 0.3, 1, 2])
-    drifting = {}
-    for earlier, at in zip(times[:1] + times, times):
-        level += rng.uniform(-1, 1) * min(rise, fall) * pace * (at - earlier) / 60
-        drifting[at] = round(exact(max(level, -200)), 1)
-
-    # One reading near the end, and one after it that's as far away as the limit allows, often leave
-    # the gap before them out of reach.
-    if rng.random() < 0.2:
-        edge, rate = rng.choice([(gap_limits["high"], rise), (gap_limits["low"], -fall)])
-        near = edge + exact(probe["accuracy_celsius"]).copy_sign(exact(rate))
-        far = near + (near - edge) * 2 + round(exact(rate) / 6, 6)
-        drifting = {length - 1: near, length + 9: far}
-    return drifting
-
-
-def add_correction(rng, probe, readings):
-    """Gives the probe a correction, and returns readings that are off by about as much."""
-    probe["correction_celsius"] = rng.choice(
-        [None, 0, 0.000001, -0.4, 0.5, -1, 1.25, 5, -20, 25, -25, round(rng.uniform(-25, 25), 6)]
+    assert (result.returncode, result.stdout) == (2, "")
+    assert any(
+        all(word in result.stderr for word in (f'"{name}"', f"{i}.csv", f"{j}.csv"))
+        for name, i, j in found
     )
-    correction = correction_of(probe)
-    error = rng.choice([correction, round(correction)])
-    logged = {at: shown - error for at, shown in readings.items()}
-    if rng.random() < 0.05:
-        edge = rng.choice([-200, 1000]) - rng.choice([0, correction])
-        logged[rng.choice([-1000, 1000])] = edge + rng.randint(-1, 1) * Decimal("0.000001")
-
-    if probe["rounding"] == "toward_zero" and probe["resolution_celsius"]:
-        correction_cases["sign changed"] += any(t * (t + correction) < 0 for t in logged.values())
-        correction_cases["between steps"] += correction % exact(probe["resolution_celsius"]) != 0
-    return logged
+    return ["overlaps refused"]
 
 
-def add_readable_range(rng, probe, readings):
-    """Gives the probe a range that just holds its readings, or misses one by a millionth."""
-    low, high = min(readings.values()), max(readings.values())
-    if -200 <= low < high <= 1000:
-        below, above = rng.choices([0, Decimal("0.000001")], k=2)
-        probe["readable_celsius"] = {"low": float(low + below), "high": float(high - above)}
-
-
-def check_readable_ranges(rng, plan, tables, logs, result):
+def check_readable_ranges(rng, run, result):
     """Checks that ranges leave the result as it was, unless a reading is outside its own."""
-    probes = [dict(probe) for probe in plan["probes"]]
-    for probe in probes:
-        if logs[probe["name"]] and rng.random() < 0.6:
-            add_readable_range(rng, probe, logs[probe["name"]])
-
-    ranged = run_program(rng, {**plan, "probes": probes}, tables)
+    plan = with_readable_ranges(rng, run).plan
+    ranged = run_program(rng, plan, run.tables)
     messages = [
         f'"{probe["name"]}" reads {shown.normalize() + 0:f} at {timestamp(at)[:19]}Z'
-        for probe in probes
-        for at, shown in logs[probe["name"]].items()
+        for probe in plan["probes"]
+        for at, shown in run.readings[probe["name"]].items()
         if not is_readable(probe, shown)
     ]
-    if messages:
-        assert (ranged.returncode, ranged.stdout) == (2, "")
-        assert any(message in ranged.stderr for message in messages), ranged.stderr
-    else:
+    if not messages:
         assert (ranged.returncode, ranged.stdout) == (result.returncode, result.stdout)
-    readable_cases["refused" if messages else "accepted"] += 1
+        return ["readable"]
+
+    assert (ranged.returncode, ranged.stdout) == (2, "")
+    assert any(message in ranged.stderr for message in messages), ranged.stderr
+    return ["unreadable"]
 
 
-def check_run(seed, has_change_limits=False, has_corrections=False):
+def check_seed(seed, has_change_limits, has_corrections):
     rng = random.Random(seed)
-    length, center = rng.randint(1, 120), rng.choice([5, 5, 0, -20, -80])
-    plan = random_plan(rng, length, center)
-    logs = {}
-    for probe in plan["probes"]:
-        times = rng.sample(range(-20, length + 20), rng.randint(0, 40))
-        spread = rng.randint(0, 8)
-        readings = {at: center + Decimal(rng.randint(-spread, spread)) / 2 for at in times}
-        if has_change_limits and rng.random() < 0.8:
-            readings = add_change_limit(rng, plan, length, probe, readings)
-        if has_corrections and rng.random() < 0.8:
-            readings = add_correction(rng, probe, readings)
-        logs[probe["name"]] = readings
+    drawn = random_run(rng, has_change_limits, has_corrections)
+    has_allowance = "max_seconds" in drawn.plan["missing"]
+    if not has_allowance and seed in DEFAULT_ALLOWANCE_SEEDS:
+        check_default_allowance(rng, drawn)
 
-    tables = deal_logs(rng, logs)
-    share_readings(tables)
-    missing = plan["missing"]
-    try:
-        if "max_seconds" not in missing and seed % 3 == 0:
-            missing.update(rng.choice([{}, {"max_seconds": None}]))
-            check_result(run_program(rng, plan, tables), plan, length, logs)
+    # The default allowance would hold back most of the passes that have gaps.
+    run = drawn if has_allowance else with_missing(drawn, {"max_seconds": drawn.length})
+    result = run_program(rng, run.plan, run.tables)
+    cases = check_result(result, run)
+    if "out of range" in cases:
+        assert has_corrections
+        return cases
 
-        # The default would hold back most of the passes that have gaps.
-        if missing.get("max_seconds") is None:
-            missing["max_seconds"] = length
-        result = run_program(rng, plan, tables)
-        outcomes = check_result(result, plan, length, logs)
-        assert outcomes or has_corrections
-        if outcomes and len(tables) > 1 and seed % 2 == 0:
-            check_overlaps(rng, plan, tables)
-        if outcomes and seed % 10 == 1:
-            check_readable_ranges(rng, plan, tables, logs, result)
-    except Exception:
-        print(f"seed {seed}: {plan}")
-        raise
-    return outcomes
+    if len(run.tables) > 1 and seed in OVERLAP_SEEDS:
+        cases += check_overlaps(rng, run)
+    if seed in READABLE_RANGE_SEEDS:
+        cases += check_readable_ranges(rng, run, result)
+    return cases
 
 
-def check_result(result, plan, length, logs):
-    """Checks a whole report, and returns its verdict and its doubts, or nothing if it's refused."""
-    refused = [p["name"] for p in plan["probes"] if not is_in_range(p, logs[p["name"]])]
-    try:
-        if refused:
-            assert (result.returncode, result.stdout) == (2, "")
-            assert any(f'"{name}"' in result.stderr for name in refused)
-            correction_cases["refused"] += 1
-            return set()
+def check_batch(fewest, change_limit_seeds=(), correction_seeds=()):
+    seen = Counter()
+    for seed in SEEDS:
+        options = seed in change_limit_seeds, seed in correction_seeds
+        try:
+            seen.update(check_seed(seed, *options))
+        except Exception:
+            print(f"in check_seed{(seed, *options)}")
+            raise
 
-        heading, *sections, ending = result.stdout.split("\n\n")
-        times = f"{plan['start']} to {plan['end']}".replace("+00:00", "Z")
-        assert heading == f"Run from {times}, {length} s, MKT constant {plan['mkt_constant_kelvin']} K"
-        models = [model_probe(plan, length, probe, logs[probe["name"]]) for probe in plan["probes"]]
-        verdicts, doubts = zip(*(
-            check_section(section, plan, probe, model)
-            for section, probe, model in zip(sections, plan["probes"], models, strict=True)
-        ))
-        for probe, model in zip(plan["probes"], models):
-            if "max_celsius_per_minute" in probe:
-                limit_cases[change_limit_case(model)] += 1
-        verdict = worst(verdicts)
-        assert (ending, result.returncode) == (f"Run: {verdict}\n", EXIT_CODES[verdict])
-    except Exception:
-        print(result.stdout + result.stderr)
-        raise
-    return {verdict}.union(*doubts)
+    print(seen)
+    assert all(seen[case] >= count for case, count in fewest.items()), f"too alike: {seen}"
 
 
-seen = Counter(outcome for seed in range(1000) for outcome in check_run(seed))
-assert all(seen[outcome] >= 50 for outcome in [*EXIT_CODES, *DOUBTS]), f"too alike: {seen}"
-print(seen)
+check_batch(COMMON_CASES)
+check_batch(COMMON_CASES | CHANGE_LIMIT_CASES, change_limit_seeds=SEEDS)
 
-seen = Counter(outcome for seed in range(1000) for outcome in check_run(seed, has_change_limits=True))
-assert all(seen[outcome] >= 50 for outcome in [*EXIT_CODES, *DOUBTS]), f"too alike: {seen}"
-assert len(limit_cases) == 4 and min(limit_cases.values()) >= 50, f"too alike: {limit_cases}"
-print(seen, limit_cases)
-
-seen = Counter(
-    outcome
-    for seed in range(1000)
-    for outcome in check_run(seed, has_change_limits=seed % 2 == 1, has_corrections=True)
-)
-assert all(seen[outcome] >= 50 for outcome in [*EXIT_CODES, *DOUBTS]), f"too alike: {seen}"
-assert len(correction_cases) == 3 and min(correction_cases.values()) >= 20, correction_cases
-print(seen, correction_cases)
-
-assert len(overlap_cases) == 2 and min(overlap_cases.values()) >= 200, overlap_cases
-assert len(readable_cases) == 2 and min(readable_cases.values()) >= 50, readable_cases
-print(overlap_cases, readable_cases)
+# Half of the runs with corrections have limits on change too, since those go by corrected readings.
+check_batch(COMMON_CASES | CORRECTION_CASES, change_limit_seeds=SEEDS[1::2], correction_seeds=SEEDS)
