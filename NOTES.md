@@ -29,14 +29,10 @@
 - A run includes its first second and not the second at which it ends.
 - A reading from before the run covers as much of its interval as falls in the run.
 - `missing.celsius` holds only for the run's own missing seconds, and not before or after the run.
-- A reading that comes late leaves missing seconds. To allow for jitter, lengthen the interval.
 - A reading needn't be a multiple of its probe's resolution, since calibration may have shifted it.
 - Logs are checked in full, so a bad cell or a conflict is refused even if it's outside the run.
 - An `interval_seconds` has to be written with no point or exponent.
 - A probe's name may begin or end with white space that a heading keeps, such as a no-break space.
 - A message about a reading quotes it as it was logged.
 - A leap second is read as the second after it, so it isn't counted in the run's length.
-- A sure failure outranks a retest, for a probe and for the run.
-- One plan's limits apply to all of its probes, except `max_celsius_per_minute`.
-- An optional field that's `null` counts as left out.
 - A number of degrees in the plan, such as a correction, may be in quotes.

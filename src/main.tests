@@ -5,6 +5,7 @@ import server/scenarios { CommandResult, run_command, start_command, write_file 
 pub const example_plan: [u8] = embed "../examples/plan.json"
 pub const example_log: [u8] = embed "../examples/log.csv"
 pub const example_report: [u8] = embed "../examples/report.txt"
+const recovered_log: [u8] = embed "../examples/recovered.csv"
 
 pub fn with_example(scene: fn()) {
   scenarios.run(main, autostart: false, () => {
@@ -38,10 +39,22 @@ test "the example needs a retest" with scenarios {
 
 test "a second log that fills the gap makes it a pass" with scenarios {
   with_example(() => {
-    write_file("more", "time,door\n2027-01-04T09:00:00Z,5\n2027-01-04T09:10:00Z,5\n")
+    write_file("more", recovered_log)
     result = run_command("plan log more")
     expect result.exit_code == 0 and result.stdout.ends_with("\nRun: PASS\n")
   })
+}
+
+const readme: [u8] = embed "../README.md"
+const example_files = embed "../examples/"
+
+test "README.md shows the example's files as they are" {
+  for (name, contents) in example_files {
+    if name == "limited_plan.json" { continue }  // It only links to this one.
+    indented =
+      contents.utf8_lossy().lines().map(line => if line.is_empty() { "" } else { "    {line}" })
+    expect readme.contains(indented.join("\n"))
+  }
 }
 
 test "one failing probe fails the run" with scenarios {
