@@ -1,3 +1,4 @@
+import ./overlaps
 import ./pool
 
 const example_plan: [u8] = embed "../examples/plan.json"
@@ -6,7 +7,9 @@ const example_plan: [u8] = embed "../examples/plan.json"
 pub fn top_readings(texts: [Str]) -> List<(Int, Degrees)> {
   parsed = plan.parse(example_plan)
   logs = texts.map(text => parse(parsed, "log", text))
-  pool.readings(logs, parsed, "top").map(reading => (Int(reading.at), Degrees(reading.shown)))
+  readings = pool.readings(logs, parsed, "top")
+  overlaps.check(logs, "top")
+  readings.map(reading => (Int(reading.at), Degrees(reading.shown)))
 }
 
 pub fn refusal(texts: [Str]) -> Text {
